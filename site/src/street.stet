@@ -1,0 +1,88 @@
+// A street: the parts of a puzzle that never change, and what each aerial can receive there.
+import ./sight { Area, Coordinate, Notch, Point, notch_toward }
+
+// More houses than this wouldn't fit across a phone.
+pub const max_houses = 6
+
+pub const house_width = 170
+
+// The picture has this much room beside the first house and the last.
+pub const verge = 30
+
+// Which way a helper faces, as the player sees him.
+pub type Facing = away | toward
+
+// `reach` is how many doors a shout carries in each direction.
+pub table Voice | reach: Int {
+  whisper       | 0
+  ordinary      | 1
+  megaphone     | 2
+}
+
+pub data House {
+  facing: Facing,
+  start: Notch,
+  voice: Voice = :ordinary,
+  aerial_y: Coordinate = 400,
+}
+
+pub data Transmitter { name: Text, lamp: Point }
+
+pub table Landmark | title: Str {
+  gasholder        | "the gasholder"
+  flats            | "the flats"
+  church           | "the church tower"
+  blimp            | "the blimp"
+}
+
+pub data Obstacle { landmark: Landmark, area: Area }
+
+pub data Street {
+  houses: List<House>,
+  transmitters: List<Transmitter>,
+  obstacles: List<Obstacle> = [],
+} where 1 <= houses.size <= max_houses
+
+pub type Reception = clear(Transmitter) | blocked(Transmitter, Obstacle) | nothing
+
+pub fn Street.width(self) -> Int { @houses.size * house_width + 2 * verge }
+
+// The point that a house's aerial turns about.
+pub fn Street.aerial(self, house: Int) -> Point {
+  require 0 <= house < @houses.size
+
+  Point { x: verge + house * house_width + house_width / 2, y: @houses[house].aerial_y }
+}
+
+pub fn Street.reception(self, house: Int, aim: Notch) -> Reception {
+  require 0 <= house < @houses.size
+  spec from = @aerial(house)
+
+  // A screen is clear when its aerial points at an unblocked transmitter, and only then.
+  claim (result is :clear(_)) == any transmitter in @transmitters {
+    notch_toward(from, transmitter.lamp) == aim
+      and every obstacle in @obstacles { not obstacle.area.blocks(from, transmitter.lamp) }
+  }
+
+  // An obstacle that gets the blame really is in the way.
+  claim if result is :blocked(transmitter, obstacle) {
+    notch_toward(from, transmitter.lamp) == aim and obstacle.area.blocks(from, transmitter.lamp)
+  }
+
+  aerial = @aerial(house)
+  var reception = Reception.nothing
+  for transmitter in @transmitters {
+    if notch_toward(aerial, transmitter.lamp) != aim { continue }
+    obstacle = @obstacles.first_where(it => it.area.blocks(aerial, transmitter.lamp))
+      else return :clear(transmitter)
+    reception = :blocked(transmitter, obstacle)
+  }
+
+  reception
+}
+
+pub fn Street.is_clear(self, house: Int, aim: Notch) -> Bool {
+  require 0 <= house < @houses.size
+
+  @reception(house, aim) is :clear(_)
+}
