@@ -1,0 +1,85 @@
+// One attempt at a street: where the aerials are now, and the shouts that put them there.
+import ./shouting { Audience, Shout, audience_of, hears, turn_for }
+import ./sight { Notch, notch_count }
+import ./street { Street }
+
+// `turns` has the notches that each aerial has gone clockwise since the start. It doesn't wrap
+// round, so that a drawing can follow an aerial past the top.
+pub type Game {
+  pub readonly street: Street,
+  pub readonly turns: List<Int>,
+  pub readonly shouts: List<Shout>,
+}
+  claim @turns.size == @street.houses.size
+  // However a game is played, no aerial has moved by more notches than there have been shouts.
+  claim every turn in @turns { turn.abs() <= @shouts.size }
+
+pub fn Game.new(take street: Street) -> Game {
+  Game { turns: List.filled(street.houses.size, 0), street, shouts: [] }
+}
+
+pub fn Game.aim(self, house: Int) -> Notch {
+  require 0 <= house < @turns.size
+
+  (@street.houses[house].start + @turns[house]).floor_mod(notch_count)
+}
+
+// Which screens are clear.
+pub fn Game.pictures(self) -> List<Bool> {
+  claim result.size == @turns.size
+  claim every house in 0..result.size { result[house] == @street.is_clear(house, @aim(house)) }
+
+  List.filled_by(@turns.size, house => @street.is_clear(house, @aim(house)))
+}
+
+pub fn Game.is_won(self) -> Bool {
+  claim result == every house in 0..@turns.size { @street.is_clear(house, @aim(house)) }
+
+  @pictures().all(is_clear => is_clear)
+}
+
+// A household with a clear picture has shut its window.
+pub fn Game.is_open(self, window: Int) -> Bool {
+  claim result == (0 <= window < @turns.size and not @pictures()[window])
+
+  0 <= window < @turns.size and not @street.is_clear(window, @aim(window))
+}
+
+// Who would hear the next shout from this window.
+pub fn Game.audience(self, window: Int) -> Audience {
+  require 0 <= window < @turns.size
+
+  audience_of(@pictures(), window, @street.houses[window].voice.reach)
+}
+
+// Returns false, and changes nothing, unless the window is open.
+pub fn Game.shout(edit self, shout: Shout) -> Bool {
+  claim result == old @is_open(shout.window)
+  claim if result { @shouts == old @shouts + [shout] } else { identical(self, old self) }
+  claim @street == old @street
+
+  // Each helper who hears turns one notch his own way, and the rest stay still. Who hears goes by
+  // the pictures before the shout.
+  claim if result {
+    every roof, house in @street.houses {
+      reach = @street.houses[shout.window].voice.reach
+      is_heard = hears(old @pictures(), shout.window, reach, roof)
+      @turns[roof] - old @turns[roof]
+        == if is_heard { turn_for(house.facing, shout.word) } else { 0 }
+    }
+  }
+
+  // No relay makes an aerial skip a notch, no shout is wasted, and none can spoil a win.
+  claim every roof in 0..@turns.size { (@turns[roof] - old @turns[roof]).abs() <= 1 }
+  claim if result { @aim(shout.window) != old @aim(shout.window) }
+  claim if old @is_won() { not result }
+
+  if not @is_open(shout.window) { return false }
+  audience = @audience(shout.window)
+  for roof in audience.first..=audience.last {
+    @turns[roof] += turn_for(@street.houses[roof].facing, shout.word)
+  }
+
+  @shouts.push(shout)
+  true
+}

@@ -1,0 +1,81 @@
+import ./samples { plain_street }
+import ./street { House, max_houses }
+
+fn facing_away(starts: [Notch]) -> Game {
+  Game(plain_street(starts.map(start => House { facing: :away, start })))
+}
+
+fn aims(game: Game) -> List<Notch> { List.filled_by(game.turns.size, house => game.aim(house)) }
+
+test "each helper turns by his own left, and an aerial goes round past the top" {
+  var game = Game(plain_street([
+    House { facing: :away, start: 3 },
+    House { facing: :toward, start: 7 },
+    House { facing: :toward, start: 3 },
+    House { facing: :away, start: 3 },
+  ]))
+
+  expect game.shout(Shout { window: 1, word: :left })
+  expect aims(game) == [2, 0, 4, 3]
+  expect game.pictures() == [false, true, false, false]
+}
+
+test "a helper whose picture a shout clears doesn't relay that shout" {
+  var game = facing_away([4, 1, 4])
+  expect game.shout(Shout { window: 0, word: :left })
+  expect aims(game) == [3, 0, 4]
+}
+
+test "a helper whose picture a shout spoils still relays that shout, but not the next" {
+  var game = facing_away([4, 0, 4])
+  expect game.shout(Shout { window: 0, word: :left })
+  expect aims(game) == [3, 7, 3]
+  expect game.shout(Shout { window: 0, word: :left })
+  expect aims(game) == [2, 6, 3]
+}
+
+test "there's no shouting from a shut window, or from one that isn't there" {
+  var game = facing_away([4, 0])
+  expect not game.shout(Shout { window: each(-1, 1, 2), word: :right })
+  expect game == facing_away([4, 0])
+}
+
+test "the game is won only when every screen is clear at once" {
+  var game = facing_away([1, 1, 1])
+  var other = copy game
+  expect game.shout(Shout { window: 1, word: :left }) and game.is_won()
+  expect other.shout(Shout { window: 0, word: :left }) and not other.is_won()
+}
+
+// The rules as the brief tells them: the word goes from roof to roof, and each helper remembers
+// whether he has already acted on it.
+fn act_out(houses: [House], edit notches: [Notch], shout: Shout) {
+  was_clear = notches.map(notch => notch == 0)
+  if was_clear[shout.window] { return }
+  reach = houses[shout.window].voice.reach
+  var calls = List.filled_by(2 * reach + 1, i => shout.window - reach + i)
+  var has_turned = Set<Int>()
+  while calls.pop() is some(roof) {
+    if not (0 <= roof < houses.size) or has_turned.has(roof) { continue }
+    has_turned.add(roof)
+    is_clockwise = (shout.word == :right) == (houses[roof].facing == :away)
+    notches[roof] = (notches[roof] + if is_clockwise { 1 } else { 7 }) % 8
+    if was_clear[roof] { calls.extend([roof - 1, roof + 1]) }
+  }
+}
+
+test "a game goes as it would if the helpers acted it out" (
+  first: House,
+  others: List<House>,
+  shouts: List<(u8, Bool)>,
+) {
+  houses = [first] + others[..min(others.size, max_houses - 1)]
+  var game = Game(plain_street(houses))
+  var notches = houses.map(house => house.start)
+  for (window, is_left) in shouts {
+    shout = Shout { window: Int(window) % houses.size, word: if is_left { :left } else { :right } }
+    _ = game.shout(shout)
+    act_out(houses, edit notches, shout)
+    expect aims(game) == notches
+  }
+}
