@@ -1,0 +1,49 @@
+import ./samples { plain_street }
+import ./street { House }
+
+fn facing_away(starts: [Notch]) -> Game {
+  Game(plain_street(starts.map(start => House { facing: :away, start })))
+}
+
+test "a game that's won needs no shouts" { expect solve(facing_away([0, 0])) == some([]) }
+
+test "the solver goes the short way round, and uses relays" {
+  expect solve(facing_away([7, 7, 7])) == some([Shout { window: 1, word: :right }])
+  expect solve(facing_away([2, 1, 0, 7]))?.size == fewest_by_playing(facing_away([2, 1, 0, 7]))
+}
+
+test "two neighbours who always turn together can never make up a difference" {
+  expect solve(facing_away([1, 2])) is none
+}
+
+// This plays every shout in the real game, a round at a time.
+fn fewest_by_playing(start: Game) -> Int? {
+  var seen = Set<List<Notch>>(), round: List<Game> = [start]
+  while not round.is_empty() {
+    var next_round = List<Game>()
+    for game in round {
+      if game.is_won() { return game.shouts.size }
+      aims = List.filled_by(game.turns.size, house => game.aim(house))
+      if seen.has(aims) { continue }
+      seen.add(aims)
+      for window in 0..aims.size {
+        for word in Word.all {
+          var next = copy game
+          if next.shout(Shout { window, word }) { next_round.push(next) }
+        }
+      }
+    }
+
+    round = next_round
+  }
+
+  none
+}
+
+test "a plan wins the real game, and no shorter one does" (a: House, b: House, c: House) {
+  var game = Game(plain_street([a, b, c]))
+  plan = solve(game)
+  expect plan?.size == fewest_by_playing(game)
+  for shout in plan else [] { expect game.shout(shout) }
+  expect game.is_won() == (plan is not none)
+}
