@@ -28,11 +28,11 @@ pub data House {
 
 pub data Transmitter { name: Text, lamp: Point }
 
-pub table Landmark | title: Str {
-  gasholder        | "the gasholder"
-  flats            | "the flats"
-  church           | "the church tower"
-  blimp            | "the blimp"
+pub table Landmark | title: Str         | width: Int | height: Int {
+  gasholder        | "the gasholder"    | 120        | 92
+  flats            | "the flats"        | 84         | 140
+  church           | "the church tower" | 52         | 140
+  blimp            | "the blimp"        | 150        | 56
 }
 
 pub data Obstacle { landmark: Landmark, area: Area }
