@@ -1,0 +1,11 @@
+.stage {
+  position: relative;
+  user-select: none;
+}
+
+.stage > svg {
+  position: absolute;
+  inset: 0;
+  width: 100%;
+  height: 100%;
+}
