@@ -7,3 +7,10 @@ test "the street's transmitters and landmarks are drawn" {
   expect tab.texts(css(".transmitter text")) == ["Crow Moor", "Beacon Hill"]
   expect tab.count(css(".landmark")) == 3
 }
+
+test "each dial marks the notches that work, and those that are blocked" {
+  tab = open_tab("/")
+  expect tab.count(css(".house-1 .notch.good")) == 1
+  expect tab.count(css(".house-1 [data-notch='0'] .good")) == 1
+  expect tab.count(css(".house-1 [data-notch='1'] .bad")) == 1
+}

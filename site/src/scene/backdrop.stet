@@ -46,8 +46,8 @@ pub view Backdrop(street: Street) {
         d="M {x - 400} 320 C {x - 200} 310 {x - 130} {top} {x} {top} S {x + 200} 310 {x + 400} 320 Z"
       />
     }
-    <Stadium/>
     <rect class="hillside" x="-3000" y="314" width="7000" height="466"/>
+    <Stadium/>
     <Town/>
   </g>
 }

@@ -1,0 +1,45 @@
+// The angles at which a roof's notches are drawn, in degrees clockwise from straight up.
+//
+// The rules give each transmitter to the nearest of eight even notches. The drawing then moves that
+// notch onto the transmitter's true bearing, so that an aerial which is said to point at a
+// transmitter is seen to.
+import math { pi }
+import ../sight { Notch, Point, notch_count, notch_toward }
+import ../street { Street }
+
+const notch_degrees = 45.0
+
+pub type Dial { angles: List<F64> } where angles.size == notch_count
+
+pub fn Dial.new(street: Street, house: Int) -> Dial {
+  aerial = street.aerial(house)
+  var offsets = Map<Notch, F64>()
+  for transmitter in street.transmitters {
+    notch = notch_toward(aerial, transmitter.lamp)
+    offset = bearing(aerial, transmitter.lamp) - F64(notch) * notch_degrees
+    offsets[notch] = offset - 360.0 * (offset / 360.0).round()
+  }
+
+  // The other notches move by the average, which keeps the gaps nearly even.
+  average = offsets.values().sum() / F64(max(offsets.size, 1))
+  Dial {
+    angles: List.filled_by(notch_count, notch => {
+      F64(notch) * notch_degrees + (offsets.get(notch) else average)
+    }),
+  }
+}
+
+// `notches` may be below 0 or past the last notch, and each whole turn adds 360 degrees.
+pub fn Dial.angle(self, notches: Int) -> F64 {
+  @angles[notches.floor_mod(notch_count)] + 360.0 * F64(notches.floor_div(notch_count))
+}
+
+// An SVG transform from the dial's centre to a notch.
+pub fn Dial.place(self, notches: Int, radius: F64) -> Text {
+  radians = @angle(notches) * pi / 180.0
+  "translate({(radius * radians.sin()).to_fixed(1)} {(-radius * radians.cos()).to_fixed(1)})"
+}
+
+fn bearing(from: Point, to: Point) -> F64 {
+  F64(to.x - from.x).atan2(F64(from.y - to.y)) * 180.0 / pi
+}
