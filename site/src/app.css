@@ -4,3 +4,37 @@
   height: 100dvh;
   color: var(--cream);
 }
+
+header {
+  display: grid;
+  grid-template: "title name menu" auto "story story story" auto / 1fr auto 1fr;
+  align-items: center;
+  gap: 0.1rem 1rem;
+  padding: 0.6rem 1.25rem 0;
+}
+
+h1, h2 { margin: 0; font-family: var(--font-heading) }
+h1 { grid-area: title; color: var(--left); font-size: 1.5rem; rotate: -3deg; justify-self: start }
+h1 span { color: var(--cream) }
+h2 { grid-area: name; font-size: 1.35rem; text-align: center }
+
+.story {
+  grid-area: story;
+  margin: 0;
+  color: var(--haze);
+  font-size: 1rem;
+  text-align: center;
+  text-wrap: balance;
+}
+
+footer {
+  display: grid;
+  grid-template: "advice advice advice" auto "score shouts tools" auto / 1fr minmax(0, 26rem) 1fr;
+  align-content: center;
+  align-items: center;
+  gap: 0.6rem 1.5rem;
+  min-height: 7.75rem;
+  padding: 0.5rem max(1.25rem, 50vw - 32rem) 0.9rem;
+  background: var(--road);
+  font-size: 1rem;
+}

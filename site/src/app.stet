@@ -1,10 +1,15 @@
-import ./game { Game }
-import ./levels { levels }
+import ./controls { Controls }
 import ./scene/scene { Scene }
+import ./session
 
 view Page() {
   <main class="game dark">
-    <h1>"Left a Bit"</h1>
-    <Scene game={Game(levels[11].street)}/>
+    <header>
+      <h1>"Left " <span>"a Bit"</span></h1>
+      <h2>{session.level.name}</h2>
+      <p class="story">{session.level.story}</p>
+    </header>
+    <Scene game={session.game} shouter={session.shouter} on.pick={session.pick(value)}/>
+    <footer><Controls/></footer>
   </main>
 }

@@ -1,16 +1,69 @@
-import test_tabs { css, open_tab }
+import test_tabs { css, open_tab, role }
+import ./driving { advice, angle, houses_with, play, score }
 
 with test_tabs
 
 test "the street's transmitters and landmarks are drawn" {
-  tab = open_tab("/")
+  tab = open_tab("/?street=12")
   expect tab.texts(css(".transmitter text")) == ["Crow Moor", "Beacon Hill"]
   expect tab.count(css(".landmark")) == 3
 }
 
 test "each dial marks the notches that work, and those that are blocked" {
-  tab = open_tab("/")
+  tab = open_tab("/?street=12")
   expect tab.count(css(".house-1 .notch.good")) == 1
   expect tab.count(css(".house-1 [data-notch='0'] .good")) == 1
   expect tab.count(css(".house-1 [data-notch='1'] .bad")) == 1
+}
+
+test "two shouts from the middle window clear the first street" {
+  tab = open_tab("/")
+  expect score(tab) == ["0", "2", "0/3"]
+  play(tab, "2L")
+  expect score(tab) == ["1", "2", "0/3"] and houses_with(tab, ".shut") == []
+  tab.click("Left a bit!")
+  expect score(tab) == ["2", "2", "3/3"] and advice(tab) == "Every screen is clear!"
+  expect houses_with(tab, ".shut") == [1, 2, 3] and houses_with(tab, ".beam .good") == [1, 2, 3]
+
+  // These are the bearings of the lamp at (490, 70) from the three aerials.
+  expect [1, 2, 3].map(number => angle(tab, number)) == [48, 32, 6]
+}
+
+test "a helper who faces you wears his gloves, and turns his aerial, the other way round" {
+  tab = open_tab("/?street=2")
+  expect houses_with(tab, ".helper.toward") == [2]
+  expect tab.attribute(css(".house-1 .left.glove"), "transform") == "translate(-29 -38)"
+  expect tab.attribute(css(".house-2 .left.glove"), "transform") == "translate(29 -38)"
+  before = [1, 2, 3].map(number => angle(tab, number))
+  play(tab, "1R")
+
+  // The first aerial goes on past the top, and doesn't spin back the long way.
+  expect [1, 2, 3].map(number => angle(tab, number) - before[number - 1]) == [45, -45, 0]
+}
+
+test "nothing is shouted until a window is picked" {
+  tab = open_tab("/")
+  tab.press_in("Left a bit!", "enter")
+  expect score(tab)[0] == "0" and advice(tab) == "Pick a window to shout from."
+  tab.press_in(role(:button, "No. 1"), "space")
+  expect advice(tab) == "No. 1 will be heard on roofs 1 and 2."
+  expect houses_with(tab, "[aria-pressed='true']") == [1]
+}
+
+test "a window that has shut can't be shouted from" {
+  tab = open_tab("/")
+  play(tab, "1L 1L")
+  expect advice(tab) == "No. 1 has a picture and has shut its window. Pick another."
+  expect tab.is_disabled("Left a bit!")
+  tab.press_in("Left a bit!", "enter")
+  expect score(tab) == ["2", "2", "2/3"]
+}
+
+test "an aerial that points at a blocked transmitter gets no picture" {
+  tab = open_tab("/?street=5")
+  expect houses_with(tab, ".beam .stop") == [2] and houses_with(tab, ".shut") == []
+  expect tab.attribute(css(".house-2 .beam .bad"), "d") == "M 660 90 L 285 392"
+  expect tab.attribute(role(:button, "No. 2"), "aria-description")
+    == "Snow, with Beacon Hill behind the gasholder. The aerial points up and right, and works "
+      + "pointing up and left. The helper has his back to you. A shout from here reaches next door."
 }

@@ -24,7 +24,7 @@ pub view Building(house: House, number: Int, is_clear: Bool) {
   <path class="door" d="M 133 {pavement_y} V 674 q 15 -18 30 0 V {pavement_y} Z"/>
   <text class="door-number" x="148" y="698">{number}</text>
   <circle class="knob" cx="157" cy="714" r="2"/>
-  <g transform="translate(12 626)"><Room voice={house.voice} is_clear={is_clear}/></g>
+  <Room voice={house.voice} is_clear={is_clear}/>
   <g transform="translate(56 {@ridge - 3})"><Helper facing={house.facing} number={number}/></g>
 }
 

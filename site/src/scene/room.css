@@ -3,6 +3,7 @@
 .sill { fill: #e4d6bd }
 
 .sash { translate: 0 -88px }
+.sash, .wallpaper, .match, .smile, .mouth, .horn { transition: 0.3s calc(var(--delay) + 0.3s) }
 .glass { fill: rgb(255 244 220 / 0.12) }
 .shine { stroke: rgb(255 255 255 / 0.5); stroke-width: 3 }
 .rail { stroke: #e4d6bd; stroke-width: 4 }

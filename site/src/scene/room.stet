@@ -1,11 +1,13 @@
 // A front room, seen through its window: the television, and whoever does the shouting.
 import ../street { Voice }
 
+pub const room_x = 12
+pub const room_y = 626
 pub const room_width = 110
 pub const room_height = 100
 
 pub view Room(voice: Voice, is_clear: Bool) {
-  <g class="room" class.shut={is_clear}>
+  <g class="room" class.shut={is_clear} transform="translate({room_x} {room_y})">
     <svg width={room_width} height={room_height}>
       <rect class="wallpaper" width={room_width} height={room_height}/>
       <Television/>

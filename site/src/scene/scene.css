@@ -10,9 +10,23 @@
   height: 100%;
 }
 
+.house { --delay: 0s }
 .house-1 { --brick: #9a5148; --door: #2c6b63; --skin: #f5c6a0 }
 .house-2 { --brick: #84607f; --door: #9e3340; --skin: #c98d62 }
 .house-3 { --brick: #a5704d; --door: #2f4d94; --skin: #fad3b6 }
 .house-4 { --brick: #5c7387; --door: #8a5a17; --skin: #b97c55 }
 .house-5 { --brick: #96485a; --door: #27394f; --skin: #f0bb94 }
 .house-6 { --brick: #7b7658; --door: #6a3579; --skin: #dda477 }
+
+.window { cursor: pointer; outline: none; -webkit-tap-highlight-color: transparent }
+.window[aria-disabled="true"] { cursor: not-allowed }
+.target { fill: transparent }
+.ring { fill: none; stroke: white; stroke-width: 5; opacity: 0 }
+.inviting .ring { animation: beckon 1.8s ease-in-out infinite }
+.window[aria-disabled="false"]:hover .ring { opacity: 0.6; animation: none }
+.window[aria-disabled][aria-pressed="true"] .ring { opacity: 1; filter: drop-shadow(0 0 8px white) }
+.window:focus-visible .target { stroke: var(--cream); stroke-width: 2; stroke-dasharray: 6 6 }
+
+@keyframes beckon {
+  50% { opacity: 0.55 }
+}

@@ -3,11 +3,12 @@ import ./aerial { Aerial, Beam }
 import ./backdrop { Backdrop, Mast }
 import ./building { Bricks, Building }
 import ./landmarks { Landmark }
-import ./room { Snow }
+import ./room { Snow, room_height, room_width, room_x, room_y }
 import ../game { Game }
 import ../street { house_width, verge }
+import ../wording
 
-pub view Scene(game: Game) {
+pub view Scene(game: Game, shouter: Int?, on.pick: Int) {
   live street = game.street
   live pictures = game.pictures()
 
@@ -25,9 +26,37 @@ pub view Scene(game: Game) {
           <Aerial game={game} house={index}/>
           <g transform="translate({verge + index * house_width} 0)">
             <Building house={house} number={index + 1} is_clear={@pictures[index]}/>
+            <WindowButton game={game} house={index} shouter={shouter} on.pick={on.pick(index)}/>
           </g>
         </g>
       }
     </svg>
   </div>
+}
+
+// The whole height of a house picks its window, which makes a large target for a finger.
+view WindowButton(game: Game, house: Int, shouter: Int?, on.pick) {
+  <g
+    class="window"
+    class.inviting={game.is_open(house) and shouter is none}
+    role="button"
+    tabindex="0"
+    aria-label="No. {house + 1}"
+    aria-description={wording.describe_house(game, house)}
+    aria-pressed={shouter == house}
+    aria-disabled={not game.is_open(house)}
+    on.click={on.pick()}
+    on.keydown.enter={on.pick()}
+    on.keydown.space.prevent={on.pick()}
+  >
+    <rect class="target" y="330" width={house_width} height="430"/>
+    <rect
+      class="ring"
+      x={room_x - 7}
+      y={room_y - 8}
+      width={room_width + 14}
+      height={room_height + 21}
+      rx="9"
+    />
+  </g>
 }

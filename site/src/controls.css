@@ -1,0 +1,26 @@
+.advice { grid-area: advice; margin: 0; text-align: center }
+.shouts { grid-area: shouts; display: flex; gap: 0.75rem }
+
+.shout {
+  flex: 1;
+  height: 3.4rem;
+  padding: 0 0.5rem;
+  border: none;
+  background: var(--color);
+  box-shadow: 0 4px 0 color-mix(in srgb, var(--color) 55%, black);
+  color: var(--ink);
+  font: bold clamp(1rem, 4.4vw, 1.25rem) var(--font-heading);
+  touch-action: manipulation;
+}
+
+.shout.left { --color: var(--left) }
+.shout.right { --color: var(--right); flex-direction: row-reverse }
+.shout.left :global(svg) { scale: -1 1 }
+.shout:hover { filter: brightness(1.08) }
+.shout:active { translate: 0 3px; box-shadow: none }
+.shout[aria-disabled="true"] { opacity: 0.4; filter: none; translate: none; cursor: not-allowed }
+
+.score { grid-area: score; display: flex; gap: clamp(0.8rem, 3vw, 1.75rem); margin: 0 }
+.score div { display: flex; flex-direction: column-reverse; align-items: center }
+.score dt { color: var(--haze); font-size: 0.75rem; letter-spacing: 0.06em; text-transform: uppercase }
+.score dd { margin: 0; font: bold 1.5rem / 1.15 var(--font-heading) }

@@ -1,0 +1,27 @@
+// Steps and questions that the page tests share.
+import test_tabs { BrowserTab, css, role }
+
+// Makes shouts that are written as in "2L 3R": a door number, and then left or right.
+pub fn play(tab: BrowserTab, shouts: Str) {
+  for shout in shouts.words() {
+    tab.click(role(:button, "No. {shout[0] - '0'}"))
+    tab.click(if shout[1] == 'L' { "Left a bit!" } else { "Right a bit!" })
+  }
+}
+
+// The shouts, the par and the clear screens.
+pub fn score(tab: BrowserTab) -> List<Text> { tab.texts(css(".score dd")) }
+
+pub fn advice(tab: BrowserTab) -> Text { tab.texts(css(".advice")).join("") }
+
+// The door numbers of the houses whose drawing has something that matches the selector.
+pub fn houses_with(tab: BrowserTab, selector: Str) -> List<Int> {
+  [1, 2, 3, 4, 5, 6].filter(number => tab.count(css(".house-{number} {selector}")) > 0)
+}
+
+// The angle at which a house's aerial is drawn, to the nearest degree.
+pub fn angle(tab: BrowserTab, number: Int) -> Int {
+  style = tab.attribute(css(".house-{number} .rods"), "style") else panic("it has no style")
+  degrees = style.replace("rotate:", "").replace("deg", "").replace(";", "").trim().to_float()
+  degrees?.round().to_int() else panic("{style} isn't an angle")
+}
