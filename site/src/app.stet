@@ -9,7 +9,12 @@ view Page() {
       <h2>{session.level.name}</h2>
       <p class="story">{session.level.story}</p>
     </header>
-    <Scene game={session.game} shouter={session.shouter} on.pick={session.pick(value)}/>
+    <Scene
+      game={session.game}
+      shouter={session.shouter}
+      echo={session.echo}
+      on.pick={session.pick(value)}
+    />
     <footer><Controls/></footer>
   </main>
 }

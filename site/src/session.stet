@@ -1,5 +1,6 @@
 // The state of the street that's being played, and everything that the player can do to it.
 import router
+import ./echo { Echo }
 import ./game { Game }
 import ./levels { levels }
 import ./shouting { Shout, Word }
@@ -13,6 +14,9 @@ pub var picked: Int? = none
 // The picked window, as long as it's open.
 pub live shouter = if @picked is some(window) and @game.is_open(window) { window } else { none }
 
+// The shout that has just been made, for the picture to act out.
+pub var echo: Echo? = none
+
 fn street_in_address() -> Int {
   number = router.query("street")?.to_int() else 1
   if 1 <= number <= levels.size { number } else { 1 }
@@ -22,5 +26,7 @@ pub fn pick(window: Int) { @picked = window }
 
 pub fn shout(word: Word) {
   window = @picked else return
-  _ = @game.shout(Shout { window, word })
+  made = Echo { shout: Shout { window, word }, audience: @game.audience(window) }
+  if not @game.shout(made.shout) { return }
+  @echo = made
 }

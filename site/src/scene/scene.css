@@ -10,7 +10,6 @@
   height: 100%;
 }
 
-.house { --delay: 0s }
 .house-1 { --brick: #9a5148; --door: #2c6b63; --skin: #f5c6a0 }
 .house-2 { --brick: #84607f; --door: #9e3340; --skin: #c98d62 }
 .house-3 { --brick: #a5704d; --door: #2f4d94; --skin: #fad3b6 }
@@ -29,4 +28,11 @@
 
 @keyframes beckon {
   50% { opacity: 0.55 }
+}
+
+/* The next shout's forecast waits for the aerials to move. */
+.next-shout { animation: appear 0.25s 0.45s backwards }
+
+@keyframes appear {
+  from { opacity: 0 }
 }

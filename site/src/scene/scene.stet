@@ -4,11 +4,13 @@ import ./backdrop { Backdrop, Mast }
 import ./building { Bricks, Building }
 import ./landmarks { Landmark }
 import ./room { Snow, room_height, room_width, room_x, room_y }
+import ./voices { Bubbles, Forecast }
+import ../echo { Echo }
 import ../game { Game }
 import ../street { house_width, verge }
 import ../wording
 
-pub view Scene(game: Game, shouter: Int?, on.pick: Int) {
+pub view Scene(game: Game, shouter: Int?, echo: Echo?, on.pick: Int) {
   live street = game.street
   live pictures = game.pictures()
 
@@ -21,7 +23,7 @@ pub view Scene(game: Game, shouter: Int?, on.pick: Int) {
       }
       for obstacle in @street.obstacles key obstacle.landmark { <Landmark obstacle={obstacle}/> }
       for index, house in @street.houses key index {
-        <g class="house house-{index + 1}">
+        <g class="house house-{index + 1}" style.--delay="{echo?.delay(@street, index) else 0.0}s">
           <Beam game={game} house={index}/>
           <Aerial game={game} house={index}/>
           <g transform="translate({verge + index * house_width} 0)">
@@ -29,6 +31,17 @@ pub view Scene(game: Game, shouter: Int?, on.pick: Int) {
             <WindowButton game={game} house={index} shouter={shouter} on.pick={on.pick(index)}/>
           </g>
         </g>
+      }
+      <g class="next-shout" key={game.shouts.size}>
+        if shouter is some(window) {
+          audience = game.audience(window)
+          for roof in audience.first..=audience.last {
+            <g class="house-{roof + 1}"><Forecast game={game} window={window} roof={roof}/></g>
+          }
+        }
+      </g>
+      if echo is some(last) {
+        <Bubbles key={game.shouts.size} street={@street} echo={last}/>
       }
     </svg>
   </div>

@@ -1,0 +1,83 @@
+// Shouts in the picture: where the next one would go, and the last one on its way down the street.
+import ./building { ridge_y }
+import ./dial { Dial }
+import ./room { room_width, room_x, room_y }
+import ../echo { Echo, relay_of }
+import ../game { Game }
+import ../shouting { Word, turn_for }
+import ../street { Street, house_width, verge }
+import ../wording { cry }
+
+const marker_radius = 71.0
+
+fn window_x(house: Int) -> Int { verge + house * house_width + room_x + room_width / 2 }
+
+// The point between a helper's feet.
+fn feet(street: Street, roof: Int) -> (Int, Int) {
+  (street.aerial(roof).x - 29, ridge_y(street.houses[roof]))
+}
+
+// How a shout from the window would reach this roof, and where each word would turn its aerial.
+pub view Forecast(game: Game, window: Int, roof: Int) {
+  live street = game.street
+  live centre = @street.aerial(roof)
+  live dial = Dial(@street, roof)
+
+  <g class="forecast" aria-hidden="true">
+    if relay_of(@street, window, roof) is some(relay) {
+      <Hop street={@street} from={relay} to={roof}/>
+    } else {
+      (x, y) = feet(@street, roof)
+      <path class="direct" d="M {window_x(window)} {room_y - 10} Q {x} {room_y - 14} {x} {y + 6}"/>
+    }
+    <g transform="translate({@centre.x} {@centre.y})">
+      for word in Word.all {
+        notch = game.aim(roof) + turn_for(@street.houses[roof].facing, word)
+        <g class="marker {word.name}" transform={@dial.place(notch, marker_radius)}>
+          <circle r="12"/>
+          <text y="5.5">
+            if word == :left { "L" } else { "R" }
+          </text>
+        </g>
+      }
+    </g>
+  </g>
+}
+
+// An arrow from a helper who relays to the one who hears him.
+view Hop(street: Street, from: Int, to: Int) {
+  (from_x, from_y) = feet(street, from)
+  (to_x, to_y) = feet(street, to)
+  way = to - from
+  (end_x, end_y) = (to_x - way * 26, to_y - 66)
+
+  <path
+    class="relayed"
+    d="M {from_x + way * 24} {from_y - 66} Q {(from_x + to_x) / 2} {min(from_y, to_y) - 84} {end_x} {end_y}"
+  />
+  <path class="arrowhead" d="M {end_x + way * 5} {end_y + 1} l {-way * 12} -10 l {-way * 3} 14 Z"/>
+}
+
+// The speech bubbles of a shout that has just been made.
+pub view Bubbles(street: Street, echo: Echo) {
+  <g aria-hidden="true">
+    for roof in echo.audience.first..=echo.audience.last {
+      if relay_of(street, echo.shout.window, roof) is some(relay) {
+        (x, y) = feet(street, relay)
+        <g class="repeat" transform="translate({x} {y - 86}) scale(0.72)">
+          <Bubble word={echo.shout.word} delay={echo.delay(street, relay) + 0.15}/>
+        </g>
+      }
+    }
+    <g class="first-hand" transform="translate({window_x(echo.shout.window) - 14} {room_y + 40})">
+      <Bubble word={echo.shout.word} delay={0.0}/>
+    </g>
+  </g>
+}
+
+view Bubble(word: Word, delay: F64) {
+  <g class="bubble {word.name}" style.animation-delay="{delay}s">
+    <path d="M -8 0 L -6 -18 H -58 q -14 0 -14 -14 v -14 q 0 -14 14 -14 H 86 q 14 0 14 14 v 14 q 0 14 -14 14 H 14 Z"/>
+    <text x="14" y="-31">{cry(word)}</text>
+  </g>
+}
