@@ -24,3 +24,17 @@
 .score div { display: flex; flex-direction: column-reverse; align-items: center }
 .score dt { color: var(--haze); font-size: 0.75rem; letter-spacing: 0.06em; text-transform: uppercase }
 .score dd { margin: 0; font: bold 1.5rem / 1.15 var(--font-heading) }
+
+.shout.hinted { outline: 3px solid white; outline-offset: 3px }
+
+.tools { grid-area: tools; display: flex; justify-content: end }
+
+.tools button {
+  flex-direction: column;
+  gap: 0.15rem;
+  height: 3.25rem;
+  padding: 0 clamp(0.4rem, 1.5vw, 0.7rem);
+  font-size: 0.8rem;
+}
+
+.tools :global(svg) { width: 1.25rem; height: 1.25rem }

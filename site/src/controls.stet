@@ -5,12 +5,19 @@ import ./shouting { Word }
 import ./wording
 
 pub view Controls() {
-  <p class="advice" role="status">{wording.advice(session.game, session.picked)}</p>
+  <p class="advice" role="status">
+    if session.hint is some(hint) {
+      {wording.hint_text(hint)}
+    } else {
+      {wording.advice(session.game, session.picked)}
+    }
+  </p>
   <Score/>
   <div class="shouts">
     <ShoutButton word={:left}/>
     <ShoutButton word={:right}/>
   </div>
+  <Tools/>
 }
 
 view Score() {
@@ -27,10 +34,32 @@ view Score() {
 view ShoutButton(word: Word) {
   <button
     class="shout {word.name}"
+    class.hinted={session.hint is some(:next(best, _)) and best.word == word}
     aria-disabled={session.shouter is none}
     on.click={session.shout(word)}
   >
     <Icon name={icons.megaphone}/>
     {wording.cry(word)}
   </button>
+}
+
+view Tools() {
+  <div class="tools">
+    <button class="ghost" disabled={not session.history.can_undo()} on.click={session.step_back()}>
+      <Icon name={icons.undo_2}/>"Undo"
+    </button>
+    <button
+      class="ghost"
+      disabled={not session.history.can_redo()}
+      on.click={session.step_forward()}
+    >
+      <Icon name={icons.redo_2}/>"Redo"
+    </button>
+    <button class="ghost" disabled={session.game.shouts.is_empty()} on.click={session.start_over()}>
+      <Icon name={icons.rotate_ccw}/>"Restart"
+    </button>
+    <button class="ghost" disabled={session.game.is_won()} on.click={session.ask_for_hint()}>
+      <Icon name={icons.lightbulb}/>"Hint"
+    </button>
+  </div>
 }

@@ -1,12 +1,16 @@
 // The state of the street that's being played, and everything that the player can do to it.
 import router
+import extra/undo
 import ./echo { Echo }
 import ./game { Game }
 import ./levels { levels }
 import ./shouting { Shout, Word }
+import ./solver { Hint, hint_for }
 
 pub var level = levels[street_in_address() - 1]
 pub var game = Game(@level.street)
+pub var history = undo.History<Game>.new()
+pub var hint: Hint? = none
 
 // The window that the next shout will come from. It stays picked if it shuts.
 pub var picked: Int? = none
@@ -22,11 +26,43 @@ fn street_in_address() -> Int {
   if 1 <= number <= levels.size { number } else { 1 }
 }
 
-pub fn pick(window: Int) { @picked = window }
+pub fn pick(window: Int) {
+  if @picked != window { @hint = none }
+  @picked = window
+}
 
 pub fn shout(word: Word) {
   window = @picked else return
   made = Echo { shout: Shout { window, word }, audience: @game.audience(window) }
+  before = copy @game
   if not @game.shout(made.shout) { return }
+  @history.record(before)
+  @hint = none
   @echo = made
+}
+
+pub fn step_back() {
+  if @history.undo(edit @game) { hush() }
+}
+
+pub fn step_forward() {
+  if @history.redo(edit @game) { hush() }
+}
+
+// This is a step like any other, so Undo brings back a game that was given up by mistake.
+pub fn start_over() {
+  @history.change(edit @game, it => it = Game(it.street))
+  @picked = none
+  hush()
+}
+
+pub fn ask_for_hint() {
+  @hint = hint_for(@game)
+  if @hint is some(:next(best, _)) { @picked = best.window }
+}
+
+// Drops what was said about a position that's gone.
+fn hush() {
+  @echo = none
+  @hint = none
 }

@@ -19,6 +19,14 @@ fn with_aim(position: Int, house: Int, aim: Notch) -> Int {
 // How the search first reached a position.
 data Arrival { from: Int, shout: Shout }
 
+pub type Hint = next(shout: Shout, shouts_left: Int) | dead_end
+
+// Returns none once the game is won.
+pub fn hint_for(game: Game) -> Hint? {
+  plan = solve(game) else return :dead_end
+  :next(try plan.first(), plan.size)
+}
+
 // Returns one of the shortest ways to win from here, or none if there's no way.
 pub fn solve(game: Game) -> List<Shout>? {
   street = game.street

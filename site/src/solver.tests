@@ -5,7 +5,10 @@ fn facing_away(starts: [Notch]) -> Game {
   Game(plain_street(starts.map(start => House { facing: :away, start })))
 }
 
-test "a game that's won needs no shouts" { expect solve(facing_away([0, 0])) == some([]) }
+test "a game that's won needs no shouts" {
+  expect solve(facing_away([0, 0])) == some([])
+  expect hint_for(facing_away([0, 0])) is none
+}
 
 test "the solver goes the short way round, and uses relays" {
   expect solve(facing_away([7, 7, 7])) == some([Shout { window: 1, word: :right }])
@@ -14,6 +17,7 @@ test "the solver goes the short way round, and uses relays" {
 
 test "two neighbours who always turn together can never make up a difference" {
   expect solve(facing_away([1, 2])) is none
+  expect hint_for(facing_away([1, 2])) == some(:dead_end)
 }
 
 // This plays every shout in the real game, a round at a time.

@@ -2,6 +2,7 @@
 import ./game { Game }
 import ./shouting { Word }
 import ./sight { Notch, notch_count }
+import ./solver { Hint }
 import ./street { Voice }
 
 pub table cry(word: Word) -> Str {
@@ -43,6 +44,14 @@ pub fn advice(game: Game, picked: Int?) -> Text {
   }
 
   "No. {window + 1} will be heard on {roofs}."
+}
+
+pub fn hint_text(hint: Hint) -> Text {
+  match hint {
+    :next(shout, shouts_left) => "Try “{cry(shout.word)}” from No. {shout.window + 1}. "
+      + "You can finish in {shouts_left.with_noun("shout", "shouts")}."
+    :dead_end => "There's no way to clear the street from here. Undo, or restart."
+  }
 }
 
 // All that the drawing shows of one house, for someone who can't see it.
