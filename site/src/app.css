@@ -18,6 +18,8 @@ h1 { grid-area: title; color: var(--left); font-size: 1.5rem; rotate: -3deg; jus
 h1 span { color: var(--cream) }
 h2 { grid-area: name; font-size: 1.35rem; text-align: center }
 
+nav { grid-area: menu; display: flex; justify-content: end }
+
 .story {
   grid-area: story;
   margin: 0;

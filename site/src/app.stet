@@ -1,20 +1,46 @@
+import icons { Icon }
+import site
 import ./controls { Controls }
+import ./directory { Directory }
+import ./result { Result }
 import ./scene/scene { Scene }
 import ./session
 
+const config = site.Config { base: "./" }
+
+type Popup = directory
+
+var popup: Popup? = none
+
 view Page() {
   <main class="game dark">
-    <header>
-      <h1>"Left " <span>"a Bit"</span></h1>
-      <h2>{session.level.name}</h2>
-      <p class="story">{session.level.story}</p>
-    </header>
+    <Masthead/>
     <Scene
+      key={session.puzzle.key()}
       game={session.game}
       shouter={session.shouter}
       echo={session.echo}
       on.pick={session.pick(value)}
     />
-    <footer><Controls/></footer>
+    <footer>
+      if session.shows_result { <Result on.browse={@popup = :directory}/> } else { <Controls/> }
+    </footer>
+    if @popup == :directory { <Directory on.close={@popup = none}/> }
   </main>
+}
+
+view Masthead() {
+  <header>
+    <h1>"Left " <span>"a Bit"</span></h1>
+    <h2>
+      if session.puzzle is :street(number) { "{number}. " }
+      {session.level.name}
+    </h2>
+    <nav>
+      <button class="ghost" on.click={@popup = :directory}>
+        <Icon name={icons.signpost}/>"Streets"
+      </button>
+    </nav>
+    <p class="story">{session.level.story}</p>
+  </header>
 }

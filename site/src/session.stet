@@ -3,11 +3,16 @@ import router
 import extra/undo
 import ./echo { Echo }
 import ./game { Game }
-import ./levels { levels }
+import ./puzzle { Puzzle, first_unwon, street_named }
+import ./saved
 import ./shouting { Shout, Word }
 import ./solver { Hint, hint_for }
 
-pub var level = levels[street_in_address() - 1]
+// The puzzle at the bare address. It's chosen once, so that Back returns to the same one.
+var home = first_unwon(saved.progress)
+
+pub var puzzle = puzzle_in_address()
+pub var level = @puzzle.level()
 pub var game = Game(@level.street)
 pub var history = undo.History<Game>.new()
 pub var hint: Hint? = none
@@ -21,9 +26,29 @@ pub live shouter = if @picked is some(window) and @game.is_open(window) { window
 // The shout that has just been made, for the picture to act out.
 pub var echo: Echo? = none
 
-fn street_in_address() -> Int {
-  number = router.query("street")?.to_int() else 1
-  if 1 <= number <= levels.size { number } else { 1 }
+pub var shows_result = false
+
+fn puzzle_in_address() -> Puzzle { street_named(router.query("street") else "") else @home }
+
+task follow_address {
+  restart on router.url
+
+  wanted = puzzle_in_address()
+  if wanted == @puzzle { return }
+  @puzzle = wanted
+  @level = wanted.level()
+  @game = Game(@level.street)
+  @history.clear()
+  @picked = none
+  hush()
+}
+
+// The result waits for the last aerial to turn, and for any extra click that was meant as a shout.
+task reveal_result {
+  run while @game.is_won()
+
+  await sleep(1.2s)
+  @shows_result = true
 }
 
 pub fn pick(window: Int) {
@@ -39,6 +64,7 @@ pub fn shout(word: Word) {
   @history.record(before)
   @hint = none
   @echo = made
+  if @game.is_won() { saved.record_win(@puzzle, @game.shouts.size) }
 }
 
 pub fn step_back() {
@@ -65,4 +91,5 @@ pub fn ask_for_hint() {
 fn hush() {
   @echo = none
   @hint = none
+  @shows_result = false
 }

@@ -1,0 +1,31 @@
+.directory { width: min(46rem, 100vw - 1.5rem); max-width: none }
+
+ol {
+  display: grid;
+  grid-template-columns: repeat(auto-fill, minmax(12.5rem, 1fr));
+  gap: 0.6rem;
+  margin: 0;
+  padding: 0;
+  list-style: none;
+}
+
+li { margin: 0 }
+
+a {
+  display: grid;
+  grid-template-columns: 1fr auto;
+  align-items: center;
+  gap: 0.3rem;
+  padding: 0.7rem 0.85rem;
+  border: 2px solid transparent;
+  border-radius: var(--radius);
+  background: #222860;
+  color: var(--cream);
+  font-size: 1.05rem;
+  text-decoration: none;
+}
+
+a:hover { background: #2d3478 }
+a[aria-current] { border-color: var(--left) }
+strong { grid-column: 1 / -1; font: bold 0.95rem var(--font-heading) }
+small { color: var(--haze) }

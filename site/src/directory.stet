@@ -1,0 +1,47 @@
+// The list of streets, with the stars won on each.
+import icons { Icon }
+import widgets/dialog
+import ./levels { levels }
+import ./progress { stars_for }
+import ./puzzle { Puzzle }
+import ./saved
+import ./session
+import ./stars { StarRow }
+
+fn stars_on(number: Int) -> Int {
+  best = saved.best(:street(number)) else return 0
+  stars_for(best, levels[number - 1].par)
+}
+
+pub view Directory(on.close) {
+  live total = List.filled_by(levels.size, index => stars_on(index + 1)).sum()
+
+  <dialog.Dialog class="directory" aria-label="Streets" on.close={on.close()}>
+    <header>
+      <hgroup><h2>"Streets"</h2><p>"{@total} of {3 * levels.size} stars"</p></hgroup>
+      <button class="ghost icon" aria-label="Close" on.click={on.close()}>
+        <Icon name={icons.x}/>
+      </button>
+    </header>
+    <ol>
+      for index, level in levels key index {
+        puzzle = Puzzle.street(index + 1)
+        <li>
+          <a
+            href={puzzle.address()}
+            aria-label={level.name}
+            aria-current={if puzzle == session.puzzle { "page" }}
+            on.click={on.close()}
+          >
+            <strong>"{index + 1}. {level.name}"</strong>
+            <small>
+              "Par {level.par}"
+              if saved.best(puzzle) is some(best) { ", best {best}" }
+            </small>
+            <StarRow earned={stars_on(index + 1)}/>
+          </a>
+        </li>
+      }
+    </ol>
+  </dialog.Dialog>
+}

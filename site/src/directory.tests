@@ -1,0 +1,88 @@
+import test_tabs { css, open_tab, role, wait }
+import ./driving { advice, play, score }
+
+with test_tabs
+
+test "a win at par earns three stars, and leads on to the next street" {
+  tab = open_tab("/")
+  play(tab, "2L 2L")
+  expect not tab.is_visible("Next street")
+  wait(2s)
+  expect tab.is_visible("Every screen clear in 2 shouts. It can't be done in fewer.")
+  expect tab.is_visible(role(:img, "3 of 3 stars")) and tab.is_focused("Next street")
+  tab.click("Next street")
+  expect tab.is_visible("2. Contrary Row") and score(tab) == ["0", "2", "0/3"]
+  expect tab.is_disabled("Undo") and advice(tab) == "Pick a window to shout from."
+  tab.back()
+  expect tab.is_visible("1. Kick-off Close")
+}
+
+test "a worse win is scored as it was played, and leaves the best alone" {
+  tab = open_tab("/")
+  play(tab, "2R 2L 2L 2L")
+  wait(2s)
+  expect tab.is_visible("Every screen clear in 4 shouts. Par is 2.")
+  expect tab.count(css(".result .lit")) == 2
+  tab.click("Play again")
+  play(tab, "2R 2R 2R 2R 2R 2R")
+  wait(2s)
+  expect tab.is_visible("Every screen clear in 6 shouts. Par is 2. Your best is 4.")
+  expect tab.count(css(".result .lit")) == 1
+}
+
+test "a win that's undone at once shows no result" {
+  tab = open_tab("/")
+  play(tab, "2L 2L")
+  tab.click("Undo")
+  wait(2s)
+  expect tab.count(css(".result")) == 0
+  tab.click("Redo")
+  wait(2s)
+  expect tab.count(css(".result")) == 1
+}
+
+test "wins from two tabs are both kept, and a new visit begins at the first street left" {
+  (one, other) = (open_tab("/?street=1"), open_tab("/?street=2"))
+  play(one, "2L 2L")
+  play(other, "2L 2R 2R 2R")
+  tab = open_tab("/")
+  expect tab.is_visible("3. Earshot Terrace")
+  tab.click("Streets")
+  expect tab.is_visible("5 of 36 stars")
+  expect tab.texts(css("li small"))[..3] == ["Par 2, best 2", "Par 2, best 4", "Par 3"]
+  expect [1, 2, 3].map(n => tab.count(css("li:nth-child({n}) .lit"))) == [3, 2, 0]
+}
+
+test "any street can be chosen from the list, and Back returns to the one before" {
+  tab = open_tab("/?street=3")
+  play(tab, "1L")
+  tab.click("Streets")
+  tab.click("Parade Road")
+  expect tab.count(role(:dialog)) == 0
+  expect tab.is_visible("7. Parade Road") and score(tab) == ["0", "5", "0/5"]
+  tab.back()
+  expect tab.is_visible("3. Earshot Terrace")
+}
+
+test "choosing the street that's being played keeps its game" {
+  tab = open_tab("/")
+  play(tab, "1L")
+  tab.click("Streets")
+  tab.click("Kick-off Close")
+  expect score(tab)[0] == "1"
+}
+
+test "the last street leads to the list" {
+  tab = open_tab("/?street=12")
+  play(tab, "3L 2R 2R 1L 6L 6L 4R 6L 4R")
+  wait(2s)
+  tab.click("See your stars")
+  expect tab.is_visible("3 of 36 stars")
+}
+
+test "an address that names no street, or damaged saved data, gives the first street" {
+  tab = open_tab("/")
+  tab.store(:local, "left-a-bit.progress", each("nonsense", `{"best":{"street-1":-4}}`))
+  tab.visit("/?street={each("0", "13", "two", "99999999999999999999")}")
+  expect tab.is_visible("1. Kick-off Close")
+}

@@ -1,0 +1,43 @@
+// Which puzzle is which: how one is named in an address and in what's saved.
+import ./levels { Level, levels }
+import ./progress { Progress }
+
+pub type StreetNumber = Int where 1 <= it <= levels.size
+
+pub type Puzzle = street(StreetNumber)
+
+pub fn Puzzle.level(self) -> Level {
+  match self {
+    :street(number) => levels[number - 1]
+  }
+}
+
+pub fn Puzzle.key(self) -> Text {
+  match self {
+    :street(number) => "street-{number}"
+  }
+}
+
+pub fn Puzzle.address(self) -> Href {
+  match self {
+    :street(number) => "?street={number}"
+  }
+}
+
+// What to offer once this one is won.
+pub fn Puzzle.next(self) -> Puzzle? {
+  match self {
+    :street(number) => :street(try StreetNumber.of(number + 1))
+  }
+}
+
+pub fn street_named(text: Str) -> Puzzle? { :street(try StreetNumber.of(try text.to_int())) }
+
+// Where to begin when the address doesn't say.
+pub fn first_unwon(progress: Progress) -> Puzzle {
+  for number in 1..=levels.size {
+    if not progress.best.has(Puzzle.street(number).key()) { return :street(number) }
+  }
+
+  :street(1)
+}

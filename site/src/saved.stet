@@ -1,0 +1,15 @@
+// What the browser keeps between visits.
+import storage
+import ./progress { Progress }
+import ./puzzle { Puzzle }
+
+live slot = storage.slot("left-a-bit.progress", Progress())
+
+pub live progress = @slot.value
+
+pub fn best(puzzle: Puzzle) -> Size? { @progress.best.get(puzzle.key()) }
+
+pub fn record_win(puzzle: Puzzle, shouts: Size) {
+  key = puzzle.key()
+  @slot.change(it => it.record(key, shouts))
+}
