@@ -20,6 +20,8 @@ h2 { grid-area: name; font-size: 1.35rem; text-align: center }
 
 nav { grid-area: menu; display: flex; justify-content: end }
 
+h2 small { color: var(--haze); font: 0.9rem var(--font-sans); white-space: nowrap }
+
 .story {
   grid-area: story;
   margin: 0;

@@ -1,4 +1,5 @@
 import icons { Icon }
+import locale
 import site
 import ./controls { Controls }
 import ./directory { Directory }
@@ -35,6 +36,7 @@ view Masthead() {
     <h2>
       if session.puzzle is :street(number) { "{number}. " }
       {session.level.name}
+      if session.puzzle is :night(date) { <small>" {locale.date(date)}"</small> }
     </h2>
     <nav>
       <button class="ghost" on.click={@popup = :directory}>

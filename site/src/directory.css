@@ -29,3 +29,5 @@ a:hover { background: #2d3478 }
 a[aria-current] { border-color: var(--left) }
 strong { grid-column: 1 / -1; font: bold 0.95rem var(--font-heading) }
 small { color: var(--haze) }
+.tonight { margin-top: 0.6rem; background: linear-gradient(100deg, #3a2f7a, #6b3a6f) }
+.tonight small { color: var(--cream) }

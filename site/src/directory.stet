@@ -14,6 +14,7 @@ fn stars_on(number: Int) -> Int {
 }
 
 pub view Directory(on.close) {
+  var tonight = session.tonight()
   live total = List.filled_by(levels.size, index => stars_on(index + 1)).sum()
 
   <dialog.Dialog class="directory" aria-label="Streets" on.close={on.close()}>
@@ -43,5 +44,21 @@ pub view Directory(on.close) {
         </li>
       }
     </ol>
+    <a
+      class="tonight"
+      href={@tonight.address()}
+      aria-label="Tonight's street"
+      aria-current={if @tonight == session.puzzle { "page" }}
+      on.click={on.close()}
+    >
+      <strong><Icon name={icons.moon}/>" Tonight's street"</strong>
+      <small>
+        if saved.best(@tonight) is some(best) {
+          "Cleared in {best} shouts. There's another tomorrow."
+        } else {
+          "A new one every night, the same for everybody."
+        }
+      </small>
+    </a>
   </dialog.Dialog>
 }

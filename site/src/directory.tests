@@ -1,4 +1,5 @@
-import test_tabs { css, open_tab, role, wait }
+import test_tabs { css, open_blank_tab, open_tab, role, wait }
+import time
 import ./driving { advice, play, score }
 
 with test_tabs
@@ -85,4 +86,40 @@ test "an address that names no street, or damaged saved data, gives the first st
   tab.store(:local, "left-a-bit.progress", each("nonsense", `{"best":{"street-1":-4}}`))
   tab.visit("/?street={each("0", "13", "two", "99999999999999999999")}")
   expect tab.is_visible("1. Kick-off Close")
+}
+
+test "tonight's street goes by the player's own date, and is kept apart from the twelve" {
+  tab = open_blank_tab()
+  tab.set_time_zone("Pacific/Honolulu")
+  tab.visit("/")
+  tab.click("Streets")
+  tab.click("Tonight's street")
+  expect tab.address() == "/?night={time.date(Clock.now() - 10h)}"
+  par = score(tab)[1]
+  for _ in 0..(par.to_int() else 0) {
+    tab.click("Hint")
+    tab.click(css(".hinted"))
+  }
+
+  wait(2s)
+  tab.click("The night before")
+  expect tab.address() == "/?night={time.date(Clock.now() - 34h)}"
+  tab.click("Streets")
+  expect tab.is_visible("Cleared in {par} shouts. There's another tomorrow.")
+  expect tab.is_visible("0 of 36 stars")
+}
+
+// Links and saved results depend on this, so a change to the generator has to be deliberate.
+test "a date always gives the same street" {
+  tab = open_tab("/?night=2027-01-08")
+  expect tab.texts(css("header h2")) == ["Penalty Close Jan 8, 2027"]
+    and score(tab) == ["0", "6", "2/5"]
+}
+
+test "with all twelve won, the page opens on tonight's street" {
+  tab = open_tab("/")
+  wins = List.filled_by(12, index => `"street-` + "{index + 1}" + `":20`).join(",")
+  tab.store(:local, "left-a-bit.progress", `{"best":{` + wins + "}}")
+  tab.reload()
+  expect tab.has_text(css(".story"), "a new street every night")
 }

@@ -29,7 +29,8 @@ pub view Result(on.browse) {
       <button on.click={session.start_over()}><Icon name={icons.rotate_ccw}/>"Play again"</button>
       if session.puzzle.next() is some(next) {
         <a class="button onward" href={next.address()} autofocus>
-          "Next street"<Icon name={icons.arrow_right}/>
+          if next is :night(_) { "The night before" } else { "Next street" }
+          <Icon name={icons.arrow_right}/>
         </a>
       } else {
         <button class="onward" autofocus on.click={on.browse()}>"See your stars"</button>

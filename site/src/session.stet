@@ -1,15 +1,16 @@
 // The state of the street that's being played, and everything that the player can do to it.
+import locale
 import router
 import extra/undo
 import ./echo { Echo }
 import ./game { Game }
-import ./puzzle { Puzzle, first_unwon, street_named }
+import ./puzzle { Puzzle, first_unwon, night_named, street_named }
 import ./saved
 import ./shouting { Shout, Word }
 import ./solver { Hint, hint_for }
 
 // The puzzle at the bare address. It's chosen once, so that Back returns to the same one.
-var home = first_unwon(saved.progress)
+var home = first_unwon(saved.progress) else tonight()
 
 pub var puzzle = puzzle_in_address()
 pub var level = @puzzle.level()
@@ -28,7 +29,15 @@ pub var echo: Echo? = none
 
 pub var shows_result = false
 
-fn puzzle_in_address() -> Puzzle { street_named(router.query("street") else "") else @home }
+pub fn tonight() -> Puzzle {
+  :night(locale.local_date(Clock.now()) else panic("the clock is outside the calendar"))
+}
+
+fn puzzle_in_address() -> Puzzle {
+  street = street_named(router.query("street") else "")
+  night = night_named(router.query("night") else "")
+  street else night else @home
+}
 
 task follow_address {
   restart on router.url
