@@ -21,6 +21,3 @@
   --background: var(--night);
   --popover: #161b47;
 }
-
-dialog > header { display: flex; align-items: start; justify-content: space-between; margin-bottom: 1rem }
-dialog h2 { margin: 0; font: bold 1.5rem var(--font-heading) }

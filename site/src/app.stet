@@ -3,18 +3,20 @@ import locale
 import site
 import ./controls { Controls }
 import ./directory { Directory }
+import ./help { Help }
+import ./keys
 import ./result { Result }
 import ./scene/scene { Scene }
 import ./session
 
 const config = site.Config { base: "./" }
 
-type Popup = directory
+type Popup = directory | help
 
 var popup: Popup? = none
 
 view Page() {
-  <main class="game dark">
+  <main class="game dark" on.keydown={keys.press(event)}>
     <Masthead/>
     <Scene
       key={session.puzzle.key()}
@@ -27,6 +29,7 @@ view Page() {
       if session.shows_result { <Result on.browse={@popup = :directory}/> } else { <Controls/> }
     </footer>
     if @popup == :directory { <Directory on.close={@popup = none}/> }
+    if @popup == :help { <Help on.close={@popup = none}/> }
   </main>
 }
 
@@ -41,6 +44,9 @@ view Masthead() {
     <nav>
       <button class="ghost" on.click={@popup = :directory}>
         <Icon name={icons.signpost}/>"Streets"
+      </button>
+      <button class="ghost icon" aria-label="How to play" on.click={@popup = :help}>
+        <Icon name={icons.circle_question_mark}/>
       </button>
     </nav>
     <p class="story">{session.level.story}</p>

@@ -1,5 +1,3 @@
-.directory { width: min(46rem, 100vw - 1.5rem); max-width: none }
-
 ol {
   display: grid;
   grid-template-columns: repeat(auto-fill, minmax(12.5rem, 1fr));
@@ -29,5 +27,5 @@ a:hover { background: #2d3478 }
 a[aria-current] { border-color: var(--left) }
 strong { grid-column: 1 / -1; font: bold 0.95rem var(--font-heading) }
 small { color: var(--haze) }
-.tonight { margin-top: 0.6rem; background: linear-gradient(100deg, #3a2f7a, #6b3a6f) }
+.tonight { margin-top: 0.6rem; background: linear-gradient(100deg, #3a2f7a, #6b3a6f) border-box }
 .tonight small { color: var(--cream) }

@@ -1,7 +1,7 @@
 // The list of streets, with the stars won on each.
 import icons { Icon }
-import widgets/dialog
 import ./levels { levels }
+import ./popup { Popup }
 import ./progress { stars_for }
 import ./puzzle { Puzzle }
 import ./saved
@@ -17,13 +17,7 @@ pub view Directory(on.close) {
   var tonight = session.tonight()
   live total = List.filled_by(levels.size, index => stars_on(index + 1)).sum()
 
-  <dialog.Dialog class="directory" aria-label="Streets" on.close={on.close()}>
-    <header>
-      <hgroup><h2>"Streets"</h2><p>"{@total} of {3 * levels.size} stars"</p></hgroup>
-      <button class="ghost icon" aria-label="Close" on.click={on.close()}>
-        <Icon name={icons.x}/>
-      </button>
-    </header>
+  <Popup title="Streets" subtitle="{@total} of {3 * levels.size} stars" on.close={on.close()}>
     <ol>
       for index, level in levels key index {
         puzzle = Puzzle.street(index + 1)
@@ -60,5 +54,5 @@ pub view Directory(on.close) {
         }
       </small>
     </a>
-  </dialog.Dialog>
+  </Popup>
 }
