@@ -21,3 +21,7 @@
   --background: var(--night);
   --popover: #161b47;
 }
+
+@media (prefers-reduced-motion: reduce) {
+  .stage *, .result { animation: none !important; transition: none !important }
+}

@@ -42,3 +42,46 @@ footer {
   background: var(--road);
   font-size: 1rem;
 }
+
+/* On a narrow screen, everything stacks, and the shouts go at the bottom under the thumbs. */
+@media (width < 50rem) {
+  header {
+    grid-template: "title menu" auto "name name" auto "story story" auto / 1fr auto;
+    gap: 0.3rem;
+    padding-inline: 0.75rem;
+  }
+
+  .story { font-size: 0.95rem }
+
+  footer {
+    grid-template: "advice advice" 2.7rem "score tools" auto "shouts shouts" auto / auto 1fr;
+    gap: 0.4rem 0.5rem;
+    min-height: 11.5rem;
+    padding: 0.2rem 0.75rem 0.9rem;
+    font-size: 0.95rem;
+  }
+}
+
+/* A phone on its side has no height to spare, so the street gets a column of its own. */
+@media (height < 32rem) and (orientation: landscape) {
+  .game { grid-template: "stage header" 1fr "stage footer" auto / minmax(0, 1fr) 19.5rem }
+  .game > :global(.stage) { grid-area: stage }
+
+  header {
+    grid-area: header;
+    grid-template: "title menu" auto "name name" auto "story story" 1fr / 1fr auto;
+    align-items: start;
+    padding: 0.4rem 0.6rem 0;
+  }
+
+  h1, h2 { font-size: 1.1rem }
+  .story { font-size: 0.85rem }
+
+  footer {
+    grid-area: footer;
+    grid-template: "advice advice" 2.5rem "score tools" auto "shouts shouts" auto / auto 1fr;
+    gap: 0.3rem;
+    padding: 0.2rem 0.6rem 0.7rem;
+    font-size: 0.85rem;
+  }
+}
