@@ -22,7 +22,9 @@ test "two shouts from the middle window clear the first street" {
   expect score(tab) == ["0", "2", "0/3"]
   play(tab, "2L")
   expect score(tab) == ["1", "2", "0/3"] and houses_with(tab, ".shut") == []
+  expect tab.count(css(".firework")) == 0
   tab.click("Left a bit!")
+  expect tab.count(css(".firework")) == 5
   expect score(tab) == ["2", "2", "3/3"] and advice(tab) == "Every screen is clear!"
   expect houses_with(tab, ".shut") == [1, 2, 3] and houses_with(tab, ".beam .good") == [1, 2, 3]
 

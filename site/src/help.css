@@ -1,5 +1,7 @@
 ul {
   --skin: #f5c6a0;
+  --hair: #5d3626;
+  --door: #2c6b63;
   display: grid;
   grid-template-columns: repeat(auto-fit, minmax(min(19rem, 100%), 1fr));
   gap: 1.25rem 1.5rem;

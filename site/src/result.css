@@ -13,7 +13,8 @@
 h2 { margin: 0; font: bold clamp(1.1rem, 5vmin, 1.5rem) var(--font-heading) }
 p { margin: 0.15rem 0 0; color: var(--haze) }
 .row > * { height: 2.9rem; padding: 0 1.1rem; font-size: 1rem }
-.onward { border: none; background: var(--signal); color: var(--ink); font-weight: bold }
+.row > button { background: #262c66 }
+.row > .onward { border: none; background: var(--signal); color: var(--ink); font-weight: bold }
 
 @keyframes rise {
   from { opacity: 0; translate: 0 1rem }

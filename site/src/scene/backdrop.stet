@@ -49,6 +49,9 @@ pub view Backdrop(street: Street) {
     <rect class="hillside" x="-3000" y="314" width="7000" height="466"/>
     <Stadium/>
     <Town/>
+    <Lamppost x={-24}/>
+    <Lamppost x={street.width() + 24}/>
+    <Cat x={street.width() + 66}/>
   </g>
 }
 
@@ -64,8 +67,10 @@ view Stadium() {
       <path class="pylon" d="M {x} 0 V -78"/>
       <rect class="lamps" x={x - 11} y="-92" width="22" height="14" rx="2"/>
     }
-    <ellipse class="pitch" cy="-34" rx="96" ry="9"/>
-    <path class="stand" d="M -108 -36 Q 0 -18 108 -36 L 96 0 H -96 Z"/>
+    <ellipse class="crowd" cy="-36" rx="106" ry="19"/>
+    <ellipse class="pitch" cy="-28" rx="74" ry="12"/>
+    <path class="stand" d="M -106 -36 a 106 17 0 0 0 212 0 V -6 a 106 17 0 0 1 -212 0 Z"/>
+    <path class="arches" d="M -96 -14 q 96 24 192 0"/>
   </g>
 }
 
@@ -81,8 +86,35 @@ view Town() {
       d="M 30 90 h 16 v 20 h -16 Z M 92 134 h 16 v 20 h -16 Z M 200 108 h 16 v 20 h -16 Z M 270 108 h 16 v 20 h -16 Z"
     />
   </pattern>
+  <rect
+    class="distant"
+    fill="url(#town)"
+    transform="translate(90 186) scale(0.55)"
+    x="-5000"
+    y="560"
+    width="12000"
+    height="220"
+  />
+  <rect class="town distant" x="-3000" y="615" width="7000" height="168"/>
   <rect fill="url(#town)" x="-3000" y="560" width="7000" height="220"/>
   <rect class="pavement" x="-3000" y="750" width="7000" height="30"/>
+}
+
+view Lamppost(x: Int) {
+  <g transform="translate({x} 752)">
+    <circle fill="url(#floodlight)" cy="-142" r="64"/>
+    <path class="post" d="M 0 0 V -128 M -11 -116 H 11 M -6 -2 H 6"/>
+    <path class="lantern" d="M -7 -128 l -5 -24 l 12 -9 l 12 9 l -5 24 Z"/>
+  </g>
+}
+
+// The only one in the street who doesn't care about the match.
+view Cat(x: Int) {
+  <g class="cat" transform="translate({x} 758)">
+    <path d="M -11 0 q -3 -15 4 -23 q -4 -4 -3 -16 l 6 5 h 7 l 6 -5 q 1 12 -3 16 q 8 8 5 23 Z"/>
+    <path class="tail" d="M 9 -2 q 18 0 13 -19"/>
+    <path class="eyes" d="M -4 -29 v 0.5 M 3 -29 v 0.5"/>
+  </g>
 }
 
 pub view Mast(transmitter: Transmitter) {

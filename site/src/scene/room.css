@@ -27,8 +27,8 @@
 .eyes { stroke-width: 3.5 }
 .smile { stroke-width: 2; opacity: 0 }
 .mouth { fill: #5c1f2b }
-.ordinary .clothes { fill: #3f9c9a }
-.ordinary .hair { fill: #5d3626 }
+.ordinary .clothes { fill: color-mix(in srgb, var(--door) 70%, white) }
+.ordinary .hair { fill: var(--hair) }
 .whisper .clothes { fill: #c48ad1 }
 .whisper .hair { fill: #e9e6f2 }
 .megaphone .clothes, .megaphone .hair { fill: #6f7d45 }

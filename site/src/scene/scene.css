@@ -10,12 +10,12 @@
   height: 100%;
 }
 
-.house-1 { --brick: #9a5148; --door: #2c6b63; --skin: #f5c6a0 }
-.house-2 { --brick: #84607f; --door: #9e3340; --skin: #c98d62 }
-.house-3 { --brick: #a5704d; --door: #2f4d94; --skin: #fad3b6 }
-.house-4 { --brick: #5c7387; --door: #8a5a17; --skin: #b97c55 }
-.house-5 { --brick: #96485a; --door: #27394f; --skin: #f0bb94 }
-.house-6 { --brick: #7b7658; --door: #6a3579; --skin: #dda477 }
+.house-1 { --brick: #9a5148; --door: #2c6b63; --skin: #f5c6a0; --hair: #5d3626 }
+.house-2 { --brick: #84607f; --door: #9e3340; --skin: #c98d62; --hair: #1c1420 }
+.house-3 { --brick: #a5704d; --door: #2f4d94; --skin: #fad3b6; --hair: #c9622f }
+.house-4 { --brick: #5c7387; --door: #8a5a17; --skin: #b97c55; --hair: #241a22 }
+.house-5 { --brick: #96485a; --door: #27394f; --skin: #f0bb94; --hair: #d9b25c }
+.house-6 { --brick: #7b7658; --door: #6a3579; --skin: #dda477; --hair: #70707e }
 
 .window { cursor: pointer; outline: none; -webkit-tap-highlight-color: transparent }
 .window[aria-disabled="true"] { cursor: not-allowed }
@@ -35,4 +35,11 @@
 
 @keyframes appear {
   from { opacity: 0 }
+}
+
+.won :global(.helper) { animation: cheer 0.3s 0.6s ease-out infinite alternate }
+.won .house:nth-of-type(odd) :global(.helper) { animation-delay: 0.9s }
+
+@keyframes cheer {
+  to { translate: 0 -13px }
 }

@@ -2,6 +2,7 @@
 import ./aerial { Aerial, Beam }
 import ./backdrop { Backdrop, Mast }
 import ./building { Bricks, Building }
+import ./fireworks { Fireworks }
 import ./landmarks { Landmark }
 import ./room { Snow, room_height, room_width, room_x, room_y }
 import ./voices { Bubbles, Forecast }
@@ -14,10 +15,11 @@ pub view Scene(game: Game, shouter: Int?, echo: Echo?, on.pick: Int) {
   live street = game.street
   live pictures = game.pictures()
 
-  <div class="stage">
+  <div class="stage" class.won={game.is_won()}>
     <svg viewBox="0 30 {@street.width()} 740" preserveAspectRatio="xMidYMax meet">
       <defs><Bricks/><Snow/></defs>
       <Backdrop street={@street}/>
+      if game.is_won() { <Fireworks street_width={@street.width()}/> }
       for transmitter in @street.transmitters key transmitter.name {
         <Mast transmitter={transmitter}/>
       }
