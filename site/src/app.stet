@@ -8,6 +8,7 @@ import ./keys
 import ./result { Result }
 import ./scene/scene { Scene }
 import ./session
+import ./sound
 
 const config = site.Config { base: "./" }
 
@@ -44,6 +45,13 @@ view Masthead() {
     <nav>
       <button class="ghost" on.click={@popup = :directory}>
         <Icon name={icons.signpost}/>"Streets"
+      </button>
+      <button
+        class="ghost icon"
+        aria-label={if sound.is_on { "Mute" } else { "Unmute" }}
+        on.click={sound.toggle()}
+      >
+        <Icon name={if sound.is_on { icons.volume_2 } else { icons.volume_x }}/>
       </button>
       <button class="ghost icon" aria-label="How to play" on.click={@popup = :help}>
         <Icon name={icons.circle_question_mark}/>

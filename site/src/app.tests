@@ -163,3 +163,11 @@ test "following the hints clears the last street in par" {
 
   expect score(tab) == ["9", "9", "6/6"]
 }
+
+test "the sound stays muted after a reload" {
+  tab = open_tab("/")
+  tab.click("Mute")
+  tab.reload()
+  tab.click("Unmute")
+  expect tab.is_visible("Mute")
+}

@@ -14,6 +14,11 @@ pub fn Echo.delay(self, street: Street, roof: Int) -> F64 {
   seconds_to_react + seconds_to_relay * F64(relays_between(street, @shout.window, roof))
 }
 
+// The seconds from the shout until this roof's helper repeats it.
+pub fn Echo.repeat_delay(self, street: Street, roof: Int) -> F64 {
+  @delay(street, roof) + seconds_to_relay / 2.0
+}
+
 // The helper who would pass a shout from the window on to this roof, or none if it's in earshot.
 pub fn relay_of(street: Street, window: Int, roof: Int) -> Int? {
   if relays_between(street, window, roof) == 0 { return none }

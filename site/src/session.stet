@@ -8,6 +8,8 @@ import ./puzzle { Puzzle, first_unwon, night_named, street_named }
 import ./saved
 import ./shouting { Shout, Word }
 import ./solver { Hint, hint_for }
+import ./sound
+import ./tune
 
 // The puzzle at the bare address. It's chosen once, so that Back returns to the same one.
 var home = first_unwon(saved.progress) else tonight()
@@ -74,6 +76,7 @@ pub fn shout(word: Word) {
   @hint = none
   @echo = made
   if @game.is_won() { saved.record_win(@puzzle, @game.shouts.size) }
+  sound.play(tune.notes_for(@game, made))
 }
 
 pub fn step_back() {

@@ -65,7 +65,7 @@ pub view Bubbles(street: Street, echo: Echo) {
       if relay_of(street, echo.shout.window, roof) is some(relay) {
         (x, y) = feet(street, relay)
         <g class="repeat" transform="translate({x} {y - 86}) scale(0.72)">
-          <Bubble word={echo.shout.word} delay={echo.delay(street, relay) + 0.15}/>
+          <Bubble word={echo.shout.word} delay={echo.repeat_delay(street, relay)}/>
         </g>
       }
     }
