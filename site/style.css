@@ -19,7 +19,7 @@
   --blocked: #ff7369;
 
   --background: var(--night);
-  --popover: #161b47;
+  --popover: light-dark(white, #161b47);
 }
 
 @media (prefers-reduced-motion: reduce) {

@@ -171,3 +171,9 @@ test "the sound stays muted after a reload" {
   tab.click("Unmute")
   expect tab.is_visible("Mute")
 }
+
+test "nothing that someone clicks or presses breaks the page" {
+  set_time_limit(120s)
+  tab = open_tab(each("/", "/?street=8", "/?night=2027-01-08"))
+  tab.run_random_steps(60)
+}

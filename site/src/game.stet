@@ -64,13 +64,17 @@ pub fn Game.shout(edit self, shout: Shout) -> Bool {
     every roof, house in @street.houses {
       reach = @street.houses[shout.window].voice.reach
       is_heard = hears(old @pictures(), shout.window, reach, roof)
-      @turns[roof] - old @turns[roof]
-        == if is_heard { turn_for(house.facing, shout.word) } else { 0 }
+      turn = if is_heard { turn_for(house.facing, shout.word) } else { 0 }
+      @turns[roof] == old @turns[roof] + turn
+        and @aim(roof) == (old @aim(roof) + turn).floor_mod(notch_count)
     }
   }
 
   // No relay makes an aerial skip a notch, no shout is wasted, and none can spoil a win.
-  claim every roof in 0..@turns.size { (@turns[roof] - old @turns[roof]).abs() <= 1 }
+  claim every roof in 0..@turns.size {
+    (@aim(roof) - old @aim(roof)).floor_mod(notch_count) is 0 | 1 | 7
+  }
+
   claim if result { @aim(shout.window) != old @aim(shout.window) }
   claim if old @is_won() { not result }
 

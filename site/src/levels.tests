@@ -44,3 +44,20 @@ test "no roof has two transmitters at one notch, where its dial could only point
     expect Set.of(notches).size == notches.size
   }
 }
+
+test "the streets are as their stories say" {
+  expect levels[1].street.houses.map(house => house.facing) == [:away, :toward, :away]
+  expect Game(levels[3].street).pictures() == [false, true, false, false]
+  expect levels[5].street.houses[2].voice == :whisper
+  expect levels[6].street.houses[1].voice == :megaphone
+  expect Game(levels[7].street).pictures().count(is_clear => is_clear) == 2
+
+  hobson = levels[8].street
+  expect hobson.houses[0].voice == :whisper and hobson.houses[3].voice == :megaphone
+  for house in 0..5 {
+    expect List.filled_by(8, notch => hobson.is_clear(house, notch)).count(it => it) == 1
+  }
+
+  bedlam = levels[10].street
+  expect bedlam.houses[0].voice == :megaphone and bedlam.houses[5].voice == :megaphone
+}

@@ -14,6 +14,10 @@ pub table turn_for(facing: Facing, word: Word) -> Int {
   :toward | :right => -1
 }
 
+claim every facing: Facing {
+  every word: Word { turn_for(facing, word).abs() == 1 }
+}
+
 // The other word, or the other way of facing, turns an aerial the other way.
 claim every facing: Facing { turn_for(facing, :left) == -turn_for(facing, :right) }
 claim every word: Word { turn_for(:away, word) == -turn_for(:toward, word) }
