@@ -4,6 +4,7 @@
 .shirt, .hat { fill: #d9484f }
 .skin { fill: var(--skin) }
 .hair { fill: #7d4a26 }
+.strands { fill: none; stroke: #573118; stroke-width: 1.5; stroke-linecap: round }
 .bobble, .number { fill: var(--cream) }
 .eyes { stroke: var(--ink); stroke-width: 4.5 }
 .smile { stroke: var(--ink); stroke-width: 2 }

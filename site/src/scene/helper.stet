@@ -17,11 +17,9 @@ pub view Helper(facing: Facing, number: Int) {
 
 view Back(number: Int) {
   <text class="number" y="-27">{number}</text>
-  <circle class="skin" cy="-63" r="14"/>
-  <path
-    class="hair"
-    d="M -15 -68 q -1 9 3 16 l 4 -3 l 4 4 l 4 -4 l 4 4 l 4 -4 l 4 3 q 4 -7 3 -16 Z"
-  />
+  <rect class="skin" x="-5" y="-54" width="10" height="6" rx="2"/>
+  <path class="hair" d="M -15 -68 q -1 17 15 17 t 15 -17 Z"/>
+  <path class="strands" d="M -7 -65 q 0 5 2 9 M 0 -65 v 10 M 7 -65 q 0 5 -2 9"/>
   <path class="hat" d="M -15.5 -67 a 15.5 15.5 0 0 1 31 0 Z"/>
   <circle class="bobble" cy="-84" r="4.5"/>
   <Gloves left_x={-29}/>
