@@ -1,6 +1,6 @@
 import test_tabs { css, open_blank_tab, open_tab, role, wait }
 import time
-import ./driving { advice, play, score }
+import ./driving { advice, angle, houses_with, play, score }
 
 with test_tabs
 
@@ -109,11 +109,19 @@ test "tonight's street goes by the player's own date, and is kept apart from the
   expect tab.is_visible("0 of 36 stars")
 }
 
-// Links and saved results depend on this, so a change to the generator has to be deliberate.
-test "a date always gives the same street" {
-  tab = open_tab("/?night=2027-01-08")
+// nightly.tests pins this night too, but only a page test runs the generator as JavaScript.
+test "a date gives the same street to everybody, whatever their clock and their results" {
+  tab = open_blank_tab()
+  tab.set_time_zone(each("Pacific/Honolulu", "Pacific/Kiritimati"))
+  tab.visit("/?street=1")
+  if each(false, true) { play(tab, "2L 2L") }
+  tab.visit("/?night=2027-01-08")
   expect tab.texts(css("header h2")) == ["Penalty Close Jan 8, 2027"]
     and score(tab) == ["0", "6", "2/5"]
+  expect houses_with(tab, ".helper.toward") == [2]
+  expect houses_with(tab, ".megaphone") == [1] and houses_with(tab, ".whisper") == [2]
+  expect tab.attribute(role(:img, "the flats"), "transform") == "translate(736 176)"
+  expect [1, 2, 3, 4, 5].map(number => (angle(tab, number) + 22) / 45) == [7, 3, 2, 0, 7]
 }
 
 test "with all twelve won, the page opens on tonight's street" {
