@@ -1,3 +1,4 @@
+import ./model
 import ./samples { plain_street }
 import ./street { House, max_houses }
 
@@ -47,23 +48,6 @@ test "the game is won only when every screen is clear at once" {
   expect other.shout(Shout { window: 0, word: :left }) and not other.is_won()
 }
 
-// The rules as the brief tells them: the word goes from roof to roof, and each helper remembers
-// whether he has already acted on it.
-fn act_out(houses: [House], edit notches: [Notch], shout: Shout) {
-  was_clear = notches.map(notch => notch == 0)
-  if was_clear[shout.window] { return }
-  reach = houses[shout.window].voice.reach
-  var calls = List.filled_by(2 * reach + 1, i => shout.window - reach + i)
-  var has_turned = Set<Int>()
-  while calls.pop() is some(roof) {
-    if not (0 <= roof < houses.size) or has_turned.has(roof) { continue }
-    has_turned.add(roof)
-    is_clockwise = (shout.word == :right) == (houses[roof].facing == :away)
-    notches[roof] = (notches[roof] + if is_clockwise { 1 } else { 7 }) % 8
-    if was_clear[roof] { calls.extend([roof - 1, roof + 1]) }
-  }
-}
-
 test "a game goes as it would if the helpers acted it out" (
   first: House,
   others: List<House>,
@@ -71,11 +55,13 @@ test "a game goes as it would if the helpers acted it out" (
 ) {
   houses = [first] + others[..min(others.size, max_houses - 1)]
   var game = Game(plain_street(houses))
-  var notches = houses.map(house => house.start)
+  var notches = houses.map(house => Int(house.start))
+  good = List<List<Int>>.filled(houses.size, [0])
   for (window, is_left) in shouts {
     shout = Shout { window: Int(window) % houses.size, word: if is_left { :left } else { :right } }
-    _ = game.shout(shout)
-    act_out(houses, edit notches, shout)
-    expect aims(game) == notches
+    acted = model.act_out(game.street, good, notches, shout)
+    expect game.shout(shout) == (acted is not none)
+    if acted is some(turned) { notches = turned }
+    expect aims(game).map(aim => Int(aim)) == notches
   }
 }

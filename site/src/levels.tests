@@ -1,4 +1,5 @@
 import ./game { Game }
+import ./model
 import ./sight { notch_toward }
 import ./solver { solve }
 
@@ -12,6 +13,11 @@ test "every street can be cleared in par, and in no fewer shouts" {
 
     expect game.is_won() and game.shouts.size == level.par
   }
+}
+
+test "the model finds the same twelve pars, without the solver or the game" {
+  set_time_limit(120s)
+  expect levels.map(level => model.fewest_shouts(level.street)) == levels.map(it => some(it.par))
 }
 
 fn grown(area: Area, by: Int) -> Area {

@@ -1,5 +1,6 @@
 import codec
 import sha256
+import ./model
 
 fn date(text: Str) -> Date { Date.parse(text) else panic("that's not a date") }
 
@@ -13,6 +14,7 @@ test "a month of nights are all different, and each is won in its par" {
     var game = Game(level.street)
     for shout in solve(game) else [] { expect game.shout(shout) }
     expect game.is_won() and game.shouts.size == level.par
+    expect model.fewest_shouts(level.street) == level.par
   }
 }
 

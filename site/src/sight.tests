@@ -1,3 +1,5 @@
+import ./model
+
 fn at(x: Coordinate, y: Coordinate) -> Point { Point { x, y } }
 
 test "the notches run clockwise from straight up" {
@@ -41,4 +43,12 @@ test "a line is blocked just when a walk along it steps in the area" (
   }
 
   expect area.blocks(at(a.0, a.1), at(b.0, b.1)) == is_hit
+}
+
+test "across the whole picture, a line is blocked just when the model says so" (
+  area: Area,
+  from: Point,
+  to: Point,
+) {
+  expect area.blocks(from, to) == model.touches(area, from, to)
 }

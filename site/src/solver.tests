@@ -1,5 +1,8 @@
+import ./levels { levels }
+import ./model
 import ./samples { plain_street }
-import ./street { House }
+import ./sight { Point }
+import ./street { Facing, House, Transmitter, Voice }
 
 fn facing_away(starts: [Notch]) -> Game {
   Game(plain_street(starts.map(start => House { facing: :away, start })))
@@ -48,6 +51,39 @@ test "a plan wins the real game, and no shorter one does" (a: House, b: House, c
   var game = Game(plain_street([a, b, c]))
   plan = solve(game)
   expect plan?.size == fewest_by_playing(game)
+  for shout in plan else [] { expect game.shout(shout) }
+  expect game.is_won() == (plan is not none)
+}
+
+test "a plan can pass a shout along a chain of relays, in either direction" {
+  // The second transmitter keeps the four relays clear once they've turned, and only a chain
+  // through all of them reaches Gran's roof with the same shout.
+  var street = facing_away([7, 0, 0, 0, 0, 7]).street
+  street.transmitters.push(Transmitter { name: "East", lamp: Point { x: 2000, y: 600 } })
+  (window, gran) = each((0, 5), (5, 0))
+  street.houses[gran].voice = :whisper
+  expect solve(Game(street)) == some([Shout { window, word: :right }])
+}
+
+// Random notches on six roofs are a long way from a win, so each aerial starts at most one notch
+// from a picture. That also makes chains of relays common.
+type Offset = Int where -1 <= it <= 1
+
+test "under each of the twelve skylines, the solver agrees with the model" (
+  skyline: u8,
+  people: [(Facing, Voice, Offset); 6],
+) {
+  set_time_limit(120s)
+  var street = copy levels[Int(skyline) % levels.size].street
+  good = model.good_notches(street)
+  for index, edit house in street.houses {
+    (facing, voice, offset) = people[index]
+    house = House { ..house, facing, voice, start: (good[index][0] + offset).floor_mod(8) }
+  }
+
+  var game = Game(street)
+  plan = solve(game)
+  expect plan?.size == model.fewest_shouts(street)
   for shout in plan else [] { expect game.shout(shout) }
   expect game.is_won() == (plan is not none)
 }
