@@ -15,6 +15,11 @@ pub type Game {
   claim every turn in @turns { turn.abs() <= @shouts.size }
 
 pub fn Game.new(take street: Street) -> Game {
+  claim result.street == street and result.shouts.is_empty()
+  claim every roof, house in street.houses {
+    result.turns[roof] == 0 and result.aim(roof) == house.start
+  }
+
   Game { turns: List.filled(street.houses.size, 0), street, shouts: [] }
 }
 
@@ -48,6 +53,22 @@ pub fn Game.is_open(self, window: Int) -> Bool {
 // Who would hear the next shout from this window.
 pub fn Game.audience(self, window: Int) -> Audience {
   require 0 <= window < @turns.size
+  claim every roof in 0..@turns.size {
+    result.has(roof) == hears(@pictures(), window, @street.houses[window].voice.reach, roof)
+  }
+
+  // With nobody to relay, Gran is heard on her own roof, others next door, and a megaphone two
+  // away.
+  claim if not @pictures().has(true) {
+    every roof in 0..@turns.size {
+      doors = (roof - window).abs()
+      result.has(roof) == match @street.houses[window].voice {
+        :whisper => doors == 0
+        :ordinary => doors <= 1
+        :megaphone => doors <= 2
+      }
+    }
+  }
 
   audience_of(@pictures(), window, @street.houses[window].voice.reach)
 }

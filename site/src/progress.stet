@@ -8,7 +8,7 @@ pub const leeway = 3
 
 pub fn stars_for(shouts: Size, par: Size) -> Stars {
   claim (result == 3) == (shouts <= par)
-  claim (result == 1) == (shouts > par + leeway)
+  claim (result == 1) == (shouts > par + 3)
 
   if shouts <= par { 3 } else if shouts - par <= leeway { 2 } else { 1 }
 }

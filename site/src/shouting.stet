@@ -1,4 +1,5 @@
 // Who hears a shout, and which way it makes them turn.
+import ./sight { Point, notch_count, notch_toward }
 import ./street { Facing }
 
 pub type Word = left | right
@@ -21,6 +22,12 @@ claim every facing: Facing {
 // The other word, or the other way of facing, turns an aerial the other way.
 claim every facing: Facing { turn_for(facing, :left) == -turn_for(facing, :right) }
 claim every word: Word { turn_for(:away, word) == -turn_for(:toward, word) }
+
+// Left is anticlockwise from behind: it tips an upright aerial toward the left of the picture.
+pub proof fn left_tips_left(aerial: Point, up_left: Point) {
+  require aerial.x - up_left.x == aerial.y - up_left.y > 0
+  claim turn_for(:away, :left).floor_mod(notch_count) == notch_toward(aerial, up_left)
+}
 
 // Whether the helper on a roof hears a shout. He does if he's in earshot, or if someone in earshot
 // starts an unbroken chain of relays to him. `pictures` says which screens are clear.

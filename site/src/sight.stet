@@ -1,6 +1,8 @@
 // Lines of sight across the picture: which way an aerial has to point, and what stands in the way.
 // It's all in whole numbers, so no rounding can decide a game. As in SVG, y grows downward.
 
+part proofs/sight
+
 pub const notch_count = 8
 
 // One of an aerial's positions. Notch 0 points straight up, and the rest follow clockwise.
@@ -64,6 +66,15 @@ pub fn Area.blocks(self, from: Point, to: Point) -> Bool {
   // A line that's called free has no point in the area.
   claim result or every whole: Int {
     every part in 0..=whole { whole == 0 or not holds_point(self, from, to, part, whole) }
+  }
+
+  // A line that's called blocked has one.
+  claim if result {
+    any whole in 1..=2000 {
+      any part in 0..=whole { holds_point(self, from, to, part, whole) }
+    }
+  } by {
+    first_touch(self, from, to)
   }
 
   if max(from.x, to.x) < @left or min(from.x, to.x) > @right { return false }

@@ -19,6 +19,8 @@ pub table Voice | reach: Int {
   megaphone     | 2
 }
 
+claim Voice.whisper.reach == 0 and Voice.ordinary.reach == 1 and Voice.megaphone.reach == 2
+
 pub data House {
   facing: Facing,
   start: Notch,
