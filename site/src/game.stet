@@ -1,4 +1,7 @@
 // One attempt at a street: where the aerials are now, and the shouts that put them there.
+import ./plans {
+  after_plan, after_shout, can_play, can_shout, is_all_clear, pictures_at, starting_aims,
+}
 import ./shouting { Audience, Shout, audience_of, hears, turn_for }
 import ./sight { Notch, notch_count }
 import ./street { Street }
@@ -13,6 +16,17 @@ pub type Game {
   claim @turns.size == @street.houses.size
   // However a game is played, no aerial has moved by more notches than there have been shouts.
   claim every turn in @turns { turn.abs() <= @shouts.size }
+  // Every shout came from an open window, and the aerials are where those shouts put them.
+  claim can_play(@street, starting_aims(@street), @shouts)
+  claim aims_of(@street, @turns) == after_plan(@street, starting_aims(@street), @shouts)
+
+spec fn aims_of(street: Street, turns: [Int]) -> [Int] {
+  range_list(0, street.houses.size).map(house => {
+    ((street.houses.get(house)?.start else 0) + (turns.get(house) else 0)).floor_mod(notch_count)
+  })
+}
+
+pub spec fn Game.aims(self) -> [Int] { aims_of(@street, @turns) }
 
 pub fn Game.new(take street: Street) -> Game {
   claim result.street == street and result.shouts.is_empty()
@@ -25,6 +39,7 @@ pub fn Game.new(take street: Street) -> Game {
 
 pub fn Game.aim(self, house: Int) -> Notch {
   require 0 <= house < @turns.size
+  claim result == @aims()[house]
 
   (@street.houses[house].start + @turns[house]).floor_mod(notch_count)
 }
@@ -33,12 +48,14 @@ pub fn Game.aim(self, house: Int) -> Notch {
 pub fn Game.pictures(self) -> List<Bool> {
   claim result.size == @turns.size
   claim every house in 0..result.size { result[house] == @street.is_clear(house, @aim(house)) }
+  claim result == pictures_at(@street, @aims())
 
   List.filled_by(@turns.size, house => @street.is_clear(house, @aim(house)))
 }
 
 pub fn Game.is_won(self) -> Bool {
   claim result == every house in 0..@turns.size { @street.is_clear(house, @aim(house)) }
+  claim result == is_all_clear(@street, @aims())
 
   @pictures().all(is_clear => is_clear)
 }
@@ -78,6 +95,8 @@ pub fn Game.shout(edit self, shout: Shout) -> Bool {
   claim result == old @is_open(shout.window)
   claim if result { @shouts == old @shouts + [shout] } else { identical(self, old self) }
   claim @street == old @street
+  claim result == can_shout(@street, old @aims(), shout)
+  claim @aims() == after_shout(@street, old @aims(), shout)
 
   // Each helper who hears turns one notch his own way, and the rest stay still. Who hears goes by
   // the pictures before the shout.

@@ -56,15 +56,19 @@ pub fn Street.aerial(self, house: Int) -> Point {
   Point { x: verge + house * house_width + house_width / 2, y: @houses[house].aerial_y }
 }
 
+// A screen is clear when its aerial points at an unblocked transmitter, and only then.
+pub spec fn Street.receives(self, house: Int, aim: Int) -> Bool {
+  0 <= house < @houses.size and any transmitter in @transmitters {
+    notch_toward(@aerial(house), transmitter.lamp) == aim and every obstacle in @obstacles {
+      not obstacle.area.blocks(@aerial(house), transmitter.lamp)
+    }
+  }
+}
+
 pub fn Street.reception(self, house: Int, aim: Notch) -> Reception {
   require 0 <= house < @houses.size
   spec from = @aerial(house)
-
-  // A screen is clear when its aerial points at an unblocked transmitter, and only then.
-  claim (result is :clear(_)) == any transmitter in @transmitters {
-    notch_toward(from, transmitter.lamp) == aim
-      and every obstacle in @obstacles { not obstacle.area.blocks(from, transmitter.lamp) }
-  }
+  claim (result is :clear(_)) == @receives(house, aim)
 
   // An obstacle that gets the blame really is in the way.
   claim if result is :blocked(transmitter, obstacle) {
@@ -85,6 +89,7 @@ pub fn Street.reception(self, house: Int, aim: Notch) -> Reception {
 
 pub fn Street.is_clear(self, house: Int, aim: Notch) -> Bool {
   require 0 <= house < @houses.size
+  claim result == @receives(house, aim)
 
   @reception(house, aim) is :clear(_)
 }
