@@ -52,3 +52,11 @@ pub spec fn can_play(street: Street, aims: [Int], plan: [Shout]) -> Bool {
 pub spec fn wins(street: Street, aims: [Int], plan: [Shout]) -> Bool {
   can_play(street, aims, plan) and is_all_clear(street, after_plan(street, aims, plan))
 }
+
+// Whether the street can be won in this many shouts, and in no fewer.
+pub spec fn is_fewest(street: Street, aims: [Int], count: Int) -> Bool {
+  (any plan: List<Shout> { wins(street, aims, plan) and plan.size == count })
+    and every plan: List<Shout> {
+      if wins(street, aims, plan) { plan.size >= count }
+    }
+}

@@ -7,7 +7,7 @@ import ./game { Game }
 import ./puzzle { Puzzle, first_unwon, night_named, street_named }
 import ./saved
 import ./shouting { Shout, Word }
-import ./solver { Hint, hint_for }
+import ./hint { Hint, hint_for }
 import ./sound
 import ./tune
 

@@ -1,7 +1,8 @@
+import ./hint { hint_for }
 import ./levels { levels }
 import ./model
 import ./samples { plain_street }
-import ./sight { Point }
+import ./sight { Notch, Point }
 import ./street { Facing, House, Transmitter, Voice }
 
 fn facing_away(starts: [Notch]) -> Game {

@@ -1,5 +1,5 @@
 // A street: the parts of a puzzle that never change, and what each aerial can receive there.
-import ./sight { Area, Coordinate, Notch, Point, notch_toward }
+import ./sight { Area, Coordinate, Notch, Point, notch_count, notch_toward }
 
 // More houses than this wouldn't fit across a phone.
 pub const max_houses = 6
@@ -92,4 +92,11 @@ pub fn Street.is_clear(self, house: Int, aim: Notch) -> Bool {
   claim result == @receives(house, aim)
 
   @reception(house, aim) is :clear(_)
+}
+
+// Whether the house has a picture at each notch.
+pub fn Street.clear_notches(self, house: Int) -> List<Bool> {
+  require 0 <= house < @houses.size
+
+  List.filled_by(notch_count, notch => @is_clear(house, notch))
 }

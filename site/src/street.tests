@@ -1,5 +1,3 @@
-import ./sight { notch_count }
-
 const near = Transmitter { name: "Near", lamp: Point { x: 115, y: 100 } }
 const far = Transmitter { name: "Far", lamp: Point { x: 585, y: 100 } }
 

@@ -2,7 +2,7 @@
 import ./game { Game }
 import ./shouting { Word }
 import ./sight { Notch, notch_count }
-import ./solver { Hint }
+import ./hint { Hint }
 import ./street { Voice }
 
 pub table cry(word: Word) -> Str {
