@@ -30,6 +30,7 @@ pub spec fn Game.aims(self) -> [Int] { aims_of(@street, @turns) }
 
 pub fn Game.new(take street: Street) -> Game {
   claim result.street == street and result.shouts.is_empty()
+  claim result.aims() == starting_aims(street)
   claim every roof, house in street.houses {
     result.turns[roof] == 0 and result.aim(roof) == house.start
   }

@@ -1,9 +1,18 @@
 // The twelve streets, from the gentlest to the hardest.
+import ./level { Level }
 import ./sight { Area, Coordinate, Point }
 import ./street { House, Landmark, Obstacle, Street, Transmitter }
 
-// `par` is the fewest shouts that clear the street. levels.tests checks it with the solver.
-pub data Level { name: Text, story: Text, par: Int, street: Street }
+data Design { name: Text, story: Text, par: Int, street: Street }
+
+// The build solves each street, and stops if its par isn't the one that was meant. Stet notes that
+// this is slow to work out, but it takes under a second and spares the page from doing it.
+pub const levels: List<Level> = designs.map(design => {
+  level = Level.solved(design.name, design.story, design.street)
+    else panic("{design.name} can't be cleared")
+  if level.par != design.par { panic("{design.name} takes {level.par} shouts") }
+  level
+})
 
 // Buildings stand on the hillside behind the roofs, at this height.
 const terrace_y = 316
@@ -21,8 +30,8 @@ fn mast(name: Str, x: Coordinate, y: Coordinate) -> Transmitter {
   Transmitter { name, lamp: Point { x, y } }
 }
 
-pub const levels: List<Level> = [
-  Level {
+const designs: List<Design> = [
+  Design {
     name: "Kick-off Close",
     story: "Five minutes to kick-off, and nothing but snow. Pick a window and shout, until "
       + "every aerial sits on a green notch.",
@@ -36,7 +45,7 @@ pub const levels: List<Level> = [
       transmitters: [mast("Beacon Hill", 490, 70)],
     },
   },
-  Level {
+  Design {
     name: "Contrary Row",
     story: "The helper at No. 2 is facing you, so his left is your right. Watch the gloves: the "
       + "yellow one is always on the left hand.",
@@ -50,7 +59,7 @@ pub const levels: List<Level> = [
       transmitters: [mast("Beacon Hill", 380, 100)],
     },
   },
-  Level {
+  Design {
     name: "Earshot Terrace",
     story: "A shout reaches your own roof and the ones next door. Choose your window, and you "
       + "choose who hears.",
@@ -65,7 +74,7 @@ pub const levels: List<Level> = [
       transmitters: [mast("Beacon Hill", 620, 100)],
     },
   },
-  Level {
+  Design {
     name: "Hearsay Lane",
     story: "No. 2 has a picture and has shut its window. Its helper now passes shouts on to the "
       + "next roof. He still obeys them, too.",
@@ -80,7 +89,7 @@ pub const levels: List<Level> = [
       transmitters: [mast("Beacon Hill", 470, 110)],
     },
   },
-  Level {
+  Design {
     name: "Gasworks Street",
     story: "There are two transmitters, and either will do. But no signal gets through a "
       + "gasholder.",
@@ -96,7 +105,7 @@ pub const levels: List<Level> = [
       obstacles: [building(:gasholder, 368)],
     },
   },
-  Level {
+  Design {
     name: "Vicarage Walk",
     story: "Gran at No. 3 won't raise her voice so near the church. Only her own roof can hear "
       + "her.",
@@ -112,7 +121,7 @@ pub const levels: List<Level> = [
       obstacles: [building(:church, 394)],
     },
   },
-  Level {
+  Design {
     name: "Parade Road",
     story: "The sergeant major at No. 2 has found his megaphone. It carries two doors each way, "
       + "like it or not.",
@@ -129,7 +138,7 @@ pub const levels: List<Level> = [
       obstacles: [building(:flats, 90)],
     },
   },
-  Level {
+  Design {
     name: "Airship Avenue",
     story: "Two houses have a picture already. They may have to lose it before everyone can "
       + "have one.",
@@ -146,7 +155,7 @@ pub const levels: List<Level> = [
       obstacles: [obstacle(:blimp, 240, 202)],
     },
   },
-  Level {
+  Design {
     name: "Hobson's Place",
     story: "Every roof has just one notch that works. Gran is at No. 1, and the megaphone is at "
       + "No. 4.",
@@ -163,7 +172,7 @@ pub const levels: List<Level> = [
       obstacles: [building(:church, 114), building(:gasholder, 468)],
     },
   },
-  Level {
+  Design {
     name: "The Long Terrace",
     story: "Six houses, and no shortcuts but the ones you make. A clear picture in the right "
       + "place carries a shout a long way.",
@@ -181,7 +190,7 @@ pub const levels: List<Level> = [
       obstacles: [building(:gasholder, 332), building(:flats, 876)],
     },
   },
-  Level {
+  Design {
     name: "Bedlam Crescent",
     story: "There's a megaphone at each end, and the teams are in the tunnel.",
     par: 8,
@@ -198,7 +207,7 @@ pub const levels: List<Level> = [
       obstacles: [building(:church, 202), obstacle(:blimp, 438, 196)],
     },
   },
-  Level {
+  Design {
     name: "Cup Final Way",
     story: "The referee has the whistle in his mouth. The whole street is counting on you.",
     par: 9,

@@ -56,7 +56,7 @@ pub fn act_out(street: Street, good: [List<Int>], notches: [Int], shout: Shout) 
 }
 
 // Tries every shout from the start, a round at a time. It's none if the street can't be cleared.
-pub fn fewest_shouts(street: Street) -> Int? {
+pub fn fewest_shouts(street: Street) -> Size? {
   good = good_notches(street)
   start: List<Int> = street.houses.map(house => Int(house.start))
   var seen = Set.of([start]), round: List<List<Int>> = [start], shouts = 0

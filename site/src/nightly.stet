@@ -2,10 +2,9 @@
 // are known to be fair, and moves different people in.
 import random { Rng }
 import time { Date }
-import ./game { Game }
-import ./levels { Level, levels }
+import ./level { Level }
+import ./levels { levels }
 import ./sight { Area, Point, notch_count }
-import ./solver { solve }
 import ./street { House, Obstacle, Street, Transmitter, Voice }
 
 // With five houses, the solver can try many streets before anyone notices a wait.
@@ -30,11 +29,8 @@ pub fn level_for(night: Date) -> Level {
   name = "{one_of(first_names, edit rng)} {one_of(last_names, edit rng)}"
   story = "There's a new street every night, and it's the same one for everybody."
   loop {
-    street = random_street(edit rng)
-    plan = solve(Game(street)) else continue
-    if easiest_par <= plan.size <= hardest_par {
-      return Level { name, story, par: plan.size, street }
-    }
+    level = Level.solved(name, story, random_street(edit rng)) else continue
+    if easiest_par <= level.par <= hardest_par { return level }
   }
 }
 

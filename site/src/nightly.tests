@@ -1,6 +1,8 @@
 import codec
 import sha256
+import ./game { Game }
 import ./model
+import ./solver { solve }
 
 fn date(text: Str) -> Date { Date.parse(text) else panic("that's not a date") }
 

@@ -1,6 +1,7 @@
 // Which puzzle is which: how one is named in an address and in what's saved.
 import time { Date }
-import ./levels { Level, levels }
+import ./level { Level }
+import ./levels { levels }
 import ./nightly
 import ./progress { Progress }
 

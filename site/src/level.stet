@@ -1,0 +1,23 @@
+// A street as it's offered to the player, with its name and its par.
+import ./game { Game }
+import ./plans { is_fewest, starting_aims }
+import ./solver { solve }
+import ./street { Street }
+
+pub type Level {
+  pub readonly name: Text,
+  pub readonly story: Text,
+  pub readonly par: Size,
+  pub readonly street: Street,
+}
+  // The street can be cleared in par, and in no fewer shouts.
+  claim is_fewest(@street, starting_aims(@street), @par)
+
+// Returns none if the street can't be cleared.
+pub fn Level.solved(name: Str, story: Str, take street: Street) -> Level? {
+  claim if result is some(level) { level.street == street }
+
+  game = Game(street)
+  plan = try solve(game)
+  Level { name, story, par: plan.size, street }
+}
