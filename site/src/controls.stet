@@ -45,14 +45,10 @@ view ShoutButton(word: Word) {
 
 view Tools() {
   <div class="tools">
-    <button class="ghost" disabled={not session.history.can_undo()} on.click={session.step_back()}>
+    <button class="ghost" disabled={not session.play.can_undo()} on.click={session.step_back()}>
       <Icon name={icons.undo_2}/>"Undo"
     </button>
-    <button
-      class="ghost"
-      disabled={not session.history.can_redo()}
-      on.click={session.step_forward()}
-    >
+    <button class="ghost" disabled={not session.play.can_redo()} on.click={session.step_forward()}>
       <Icon name={icons.redo_2}/>"Redo"
     </button>
     <button class="ghost" disabled={session.game.shouts.is_empty()} on.click={session.start_over()}>

@@ -128,3 +128,20 @@ pub fn Game.shout(edit self, shout: Shout) -> Bool {
   @shouts.push(shout)
   true
 }
+
+// A new game in which these shouts have been tried.
+pub fn Game.replayed(street: Street, shouts: [Shout]) -> Game {
+  spec start = starting_aims(street)
+  claim result.street == street and result.aims() == after_plan(street, start, shouts)
+  claim if can_play(street, start, shouts) { result.shouts == shouts }
+
+  var game = Game(street)
+  for index, shout in shouts {
+    invariant game.street == street and game.aims() == after_plan(street, start, shouts[..index])
+    invariant if can_play(street, start, shouts[..index]) { game.shouts == shouts[..index] }
+
+    _ = game.shout(shout)
+  }
+
+  game
+}

@@ -1,0 +1,130 @@
+// The puzzle that's on show, and everything that the player can do to it. The page keeps all of
+// this in one value, so no handler can break its claims, even one that's added later.
+import extra/undo
+import ./echo { Echo }
+import ./game { Game }
+import ./hint { Hint, hint_for, is_true_of }
+import ./level { Level }
+import ./plans { starting_aims, wins }
+import ./puzzle { Puzzle }
+import ./shouting { Shout, Word }
+
+pub type Play {
+  pub readonly puzzle: Puzzle,
+  pub readonly level: Level,
+  pub readonly game: Game,
+  pub readonly hint: Hint? = none,
+  // The window that the next shout will come from. It stays picked if it shuts.
+  pub readonly picked: Int? = none,
+  // A step has only the shouts, so it can't bring back a game of some other street.
+  history: undo.History<List<Shout>>,
+}
+  claim @level == @puzzle.level() and @game.street == @level.street
+  claim @hint is none or is_true_of(@hint, @game)
+  claim every method except [go_to] { @puzzle == old @puzzle }
+
+// A real win of a puzzle, which is all that can be recorded.
+pub type Win {
+  pub readonly puzzle: Puzzle,
+  pub readonly level: Level,
+  pub readonly shouts: List<Shout>,
+}
+  claim @level == @puzzle.level() and wins(@level.street, starting_aims(@level.street), @shouts)
+  claim @shouts.size >= @level.par
+
+pub fn Play.new(puzzle: Puzzle) -> Play {
+  claim result.puzzle == puzzle and result.game.shouts.is_empty()
+  claim result.hint is none and result.picked is none
+
+  level = puzzle.level()
+  Play { puzzle, game: Game(level.street), level, history: undo.History.new() }
+}
+
+// Going to the puzzle that's already on show keeps its game. Returns whether it was another.
+pub fn Play.go_to(edit self, puzzle: Puzzle) -> Bool {
+  claim @puzzle == puzzle and result == (old @puzzle != puzzle)
+  claim if result { @game.shouts.is_empty() } else { identical(self, old self) }
+
+  if puzzle == @puzzle { return false }
+  self = Play(puzzle)
+  true
+}
+
+pub fn Play.pick(edit self, window: Int) {
+  claim @picked == window and @game == old @game
+
+  if @picked != window { @hint = none }
+  @picked = window
+}
+
+// Returns none, and changes nothing, unless an open window is picked.
+pub fn Play.shout(edit self, word: Word) -> Echo? {
+  claim (result is not none) == (old @picked is some(window) and old @game.is_open(window))
+  claim if result is none { identical(self, old self) }
+  claim if result is some(echo) {
+    echo.shout.window == old @picked
+      and echo.shout.word == word
+      and @game.shouts == old @game.shouts + [echo.shout]
+      and echo.audience == old @game.audience(echo.shout.window)
+  }
+
+  window = try @picked
+  if not @game.is_open(window) { return none }
+  echo = Echo { shout: Shout { window, word }, audience: @game.audience(window) }
+  @history.record(@game.shouts)
+  _ = @game.shout(echo.shout)
+  @hint = none
+  echo
+}
+
+pub fn Play.can_undo(self) -> Bool { @history.can_undo() }
+
+pub fn Play.can_redo(self) -> Bool { @history.can_redo() }
+
+pub fn Play.undo(edit self) -> Bool {
+  claim result or @game == old @game
+
+  var shouts = copy @game.shouts
+  if not @history.undo(edit shouts) { return false }
+  @replay(shouts)
+  true
+}
+
+pub fn Play.redo(edit self) -> Bool {
+  claim result or @game == old @game
+
+  var shouts = copy @game.shouts
+  if not @history.redo(edit shouts) { return false }
+  @replay(shouts)
+  true
+}
+
+// This is a step like any other, so Undo brings back a game that was given up by mistake.
+pub fn Play.restart(edit self) {
+  claim @game.shouts.is_empty() and @game.aims() == starting_aims(@level.street)
+
+  if not @game.shouts.is_empty() { @history.record(@game.shouts) }
+  @replay([])
+  @picked = none
+}
+
+pub fn Play.ask_for_hint(edit self) {
+  claim is_true_of(@hint, @game) and @game == old @game
+  claim if @hint is some(:next(best, _)) { @picked == best.window }
+
+  @hint = hint_for(@game)
+  if @hint is some(:next(best, _)) { @picked = best.window }
+}
+
+pub fn Play.win(self) -> Win? {
+  claim (result is not none) == @game.is_won()
+  claim if result is some(win) { win.puzzle == @puzzle and win.shouts == @game.shouts }
+
+  if not @game.is_won() { return none }
+  Win { puzzle: @puzzle, level: @level, shouts: @game.shouts }
+}
+
+fn Play.replay(edit self, shouts: [Shout]) {
+  @game = Game.replayed(@level.street, shouts)
+  @hint = none
+}

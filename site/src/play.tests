@@ -1,0 +1,84 @@
+import ./levels { levels }
+import ./model
+
+type Door = Int where 0 <= it < 3
+type Number = Int where 1 <= it <= 4
+type Step = shout(Door, Word) | undo | redo | restart | follow_hint | go_to(Number)
+
+// What the player sees of a game.
+data Sight { notches: List<Int>, shouts: Int }
+
+fn first_sight(number: Number) -> Sight {
+  Sight { notches: levels[number - 1].street.houses.map(house => Int(house.start)), shouts: 0 }
+}
+
+test "Undo, Redo, Restart and a change of street go as a plain list of positions says" (
+  steps: List<Step>,
+) {
+  var number: Number = 1
+  var play = Play(:street(number)), line: List<Sight> = [first_sight(number)], at = 0
+  for step in steps {
+    street = levels[number - 1].street
+    var wanted: Shout? = none, next: Sight? = none
+    match step {
+      :shout(window, word) => {
+        play.pick(window)
+        wanted = Shout { window, word }
+      }
+      :follow_hint => {
+        play.ask_for_hint()
+        if play.hint is some(:next(best, _)) { wanted = best }
+      }
+      :undo => {
+        expect play.undo() == (at > 0)
+        at = max(at - 1, 0)
+      }
+      :redo => {
+        expect play.redo() == (at < line.size - 1)
+        at = min(at + 1, line.size - 1)
+      }
+      :restart => {
+        play.restart()
+        if line[at].shouts > 0 { next = first_sight(number) }
+      }
+      :go_to(other) => {
+        _ = play.go_to(:street(other))
+        if other != number { (number, line, at) = (other, [first_sight(other)], 0) }
+      }
+    }
+
+    if wanted is some(shout) {
+      acted = model.act_out(street, model.good_notches(street), line[at].notches, shout)
+      expect (play.shout(shout.word) is none) == (acted is none)
+      if acted is some(notches) { next = Sight { notches, shouts: line[at].shouts + 1 } }
+    }
+
+    if next is some(sight) {
+      line.truncate(at + 1)
+      line.push(sight)
+      at += 1
+    }
+
+    game = play.game
+    notches = List.filled_by(game.turns.size, house => Int(game.aim(house)))
+    expect Sight { notches, shouts: game.shouts.size } == line[at]
+    expect play.can_undo() == (at > 0) and play.can_redo() == (at < line.size - 1)
+  }
+}
+
+test "Undo leaves an aerial wound as far round as it was, so that its drawing doesn't spin" {
+  var play = Play(:street(2))
+  play.pick(0)
+  expect play.shout(:right) is not none
+  before = copy play.game
+  play.restart()
+  expect play.undo() and play.game == before and play.game.turns == [1, -1, 0]
+}
+
+test "only a game that's won gives a win" {
+  var play = Play(:street(1))
+  play.pick(1)
+  expect play.shout(:left) is not none and play.win() is none
+  expect play.shout(:left) is not none and play.win()?.shouts.size == 2
+  expect play.undo() and play.win() is none
+}
