@@ -131,3 +131,57 @@ test "with all twelve won, the page opens on tonight's street" {
   tab.reload()
   expect tab.has_text(css(".story"), "a new street every night")
 }
+
+const progress_key = "left-a-bit.progress"
+
+test "a damaged result doesn't take the others with it" {
+  set_time_limit(120s)
+  tab = open_tab("/?street=1")
+  damage = each(
+    "-1",
+    `2.5,"street-5":"four","street-6":null,"street-7":[5],"street-8":99999999999999999999`,
+  )
+  tab.store(:local, progress_key, `{"best":{"street-2":2,"street-3":` + damage + `,"street-4":5}}`)
+  tab.reload()
+  play(tab, "2L 2L")
+  tab.reload()
+  tab.click("Streets")
+  expect tab.texts(css("li small"))[..4]
+    == ["Par 2, best 2", "Par 2, best 2", "Par 3", "Par 3, best 5"]
+  expect tab.stored(:local, progress_key) == `{"best":{"street-2":2,"street-4":5,"street-1":2}}`
+}
+
+test "a saved result that's under par earns nothing, and a real win replaces it" {
+  tab = open_tab("/?street=2")
+  tab.store(:local, progress_key, `{"best":{"street-1":` + each("0", "1") + "}}")
+  tab.visit("/")
+  expect tab.is_visible("1. Kick-off Close")
+  tab.click("Streets")
+  expect tab.texts(css("li small"))[0] == "Par 2" and tab.is_visible("0 of 36 stars")
+  tab.press("escape")
+  play(tab, "2R 2L 2L 2L")
+  wait(2s)
+  expect tab.is_visible("Every screen clear in 4 shouts. Par is 2.")
+  tab.click("Streets")
+  expect tab.texts(css("li small"))[0] == "Par 2, best 4" and tab.is_visible("2 of 36 stars")
+}
+
+test "text that can't be read at all is put aside, and not written over" {
+  tab = open_tab("/?street=1")
+  tab.store(:local, progress_key, `{"best":{"street-2":2,`)
+  play(tab, "2L 2L")
+  expect tab.stored(:local, progress_key) == `{"best":{"street-1":2}}`
+  expect tab.stored(:local, "{progress_key}.unread") == `{"best":{"street-2":2,`
+}
+
+test "a win is saved under the street that was won, and nothing else is saved" {
+  tab = open_tab("/?street=1")
+  play(tab, "2L")
+  tab.click("Streets")
+  tab.click("Contrary Row")
+  play(tab, "2R")
+  for button in ["Hint", "Undo", "Redo", "Restart", "Undo"] { tab.click(button) }
+  expect tab.stored(:local, progress_key) is none
+  play(tab, "2R")
+  expect tab.stored(:local, progress_key) == `{"best":{"street-2":2}}`
+}

@@ -1,5 +1,8 @@
 // The player's best results, and the stars that they earn.
 import json { Json }
+import ./levels { levels }
+import ./play { Play, Win }
+import ./puzzle { Puzzle }
 
 pub type Stars = Int where 1 <= it <= 3
 
@@ -13,19 +16,88 @@ pub fn stars_for(shouts: Size, par: Size) -> Stars {
   if shouts <= par { 3 } else if shouts - par <= leeway { 2 } else { 1 }
 }
 
-// The fewest shouts in which each puzzle has been won, by its key.
-pub type Progress { pub readonly best: Map<Text, Size> = Map() }
+// The fewest shouts in which each puzzle has been won, by its key. It comes from the browser's
+// storage, where anything may have been written, so other files only get it through `best_of`.
+pub type Progress { best: Map<Text, Size> = Map() }
 
 pub Progress is Json
 
 pub fn Progress.new() -> Progress { Progress {} }
 
-pub fn Progress.record(edit self, puzzle: Str, shouts: Size) {
-  claim @best.get(puzzle) == min(shouts, (old @best).get(puzzle) else shouts)
-  claim every key, _ in @best { key == puzzle or @best.get(key) == (old @best).get(key) }
+data Damaged is Json { best: Map<Text, json.Tree> }
+
+// Reads what was saved. If some of its results are damaged, it keeps the rest.
+pub fn Progress.read(text: Str) -> Progress? {
+  claim every saved: Progress {
+    if json.means(text, saved) { result == saved }
+  }
+
+  json.try_decode<Progress>(text) else salvage(try json.try_decode<Damaged>(text))
+}
+
+fn salvage(damaged: Damaged) -> Progress {
+  claim every key, entry in damaged.best { result.best.get(key) == number_in(entry) }
+  claim every key, _ in result.best { damaged.best.has(key) }
+
+  var best = Map<Text, Size>()
+  for key, entry in damaged.best {
+    if number_in(entry) is some(shouts) { best[key] = shouts }
+  }
+
+  Progress { best }
+}
+
+fn number_in(entry: json.Tree) -> Size? { Size.of(try entry.as_int()) }
+
+// Nobody can beat par, so a saved number that does is no result.
+fn Progress.best_given(self, puzzle: Puzzle, par: Size) -> Size? {
+  shouts = try @best.get(puzzle.key())
+  if shouts >= par { shouts } else { none }
+}
+
+pub fn Progress.best_of(self, puzzle: Puzzle) -> Size? {
+  spec saved = @best.get(puzzle.key())
+  claim result == if saved is some(shouts) and shouts >= puzzle.level().par { saved } else { none }
+
+  // A night's par takes a search to find.
+  if not @best.has(puzzle.key()) { return none }
+  @best_given(puzzle, puzzle.level().par)
+}
+
+// The same for the puzzle on show, which needs no search.
+pub fn Progress.best_in(self, play: Play) -> Size? {
+  claim result == @best_of(play.puzzle)
+
+  @best_given(play.puzzle, play.level.par)
+}
+
+pub fn Progress.record(edit self, win: Win) {
+  spec shouts = win.shouts.size
+  claim @best_of(win.puzzle) == min(shouts, (old self).best_of(win.puzzle) else shouts)
+  claim every key, _ in @best {
+    key == win.puzzle.key() or @best.get(key) == (old @best).get(key)
+  }
 
   // No win is ever forgotten, or replaced by a worse one.
-  claim every key, fewest in old @best { @best.get(key) is some(now) and now <= fewest }
+  claim every key, fewest in old @best {
+    @best.get(key) is some(now)
+      and (now <= fewest or (key == win.puzzle.key() and fewest < win.level.par))
+  }
 
-  @best[puzzle] = min(shouts, @best.get(puzzle) else shouts)
+  earlier = @best_given(win.puzzle, win.level.par)
+  @best[win.puzzle.key()] = min(win.shouts.size, earlier else win.shouts.size)
+}
+
+// What's saved is read back with every result in it.
+pub proof fn survives_a_reload(progress: Progress) {
+  claim Progress.read(json.encode(progress)) == progress
+}
+
+// Where to begin when the address doesn't say. It's none once all twelve streets are won.
+pub fn Progress.first_unwon(self) -> Puzzle? {
+  for number in 1..=levels.size {
+    if @best_of(:street(number)) is none { return :street(number) }
+  }
+
+  none
 }

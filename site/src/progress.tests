@@ -1,9 +1,43 @@
+import time { Date }
+
 test "par earns three stars, and up to three more shouts earn two" {
   expect [5, 6, 8, 9, 90].map(shouts => stars_for(shouts, 5)) == [3, 2, 2, 1, 1]
 }
 
+// Wins the first street, whose par is 2, after some detours of two shouts each.
+fn win_after(detours: Int) -> Win {
+  var play = Play(:street(1))
+  play.pick(1)
+  for _ in 0..detours {
+    _ = play.shout(:right)
+    _ = play.shout(:left)
+  }
+
+  _ = play.shout(:left)
+  _ = play.shout(:left)
+  play.win() else panic("that should have won")
+}
+
 test "only a better result replaces the best" {
   var progress = Progress()
-  for shouts in [7, 4, 9] { progress.record("street-1", shouts) }
-  expect progress.best.get("street-1") == 4 and progress.best.get("street-2") is none
+  for detours in [3, 1, 4] { progress.record(win_after(detours)) }
+  expect progress.best_of(:street(1)) == 4 and progress.best_of(:street(2)) is none
+}
+
+test "a night's result counts only from that night's own par" {
+  night = Puzzle.night(Date.parse("2027-01-08") else panic("that's not a date"))
+  expect Progress.read(`{"best":{"night-2027-01-08":5}}`)?.best_of(night) is none
+  expect Progress.read(`{"best":{"night-2027-01-08":6}}`)?.best_of(night) == 6
+}
+
+test "whatever JSON one result turns into, the others are still read" (damage: json.Sample) {
+  text = `{"best":{"street-1":4,"street-2":` + damage.tree().json() + `,"street-3":3}}`
+  progress = Progress.read(text) else panic("nothing was read")
+  expect progress.best_of(:street(1)) == 4 and progress.best_of(:street(3)) == 3
+}
+
+test "a result under a name that this version doesn't know is kept" {
+  var progress = Progress.read(`{"best":{"street-13":1,"street-2":-1}}`) else panic("it's unread")
+  progress.record(win_after(0))
+  expect json.encode(progress) == `{"best":{"street-13":1,"street-1":2}}`
 }

@@ -3,7 +3,6 @@ import time { Date }
 import ./level { Level }
 import ./levels { levels }
 import ./nightly
-import ./progress { Progress }
 
 pub type StreetNumber = Int where 1 <= it <= levels.size
 
@@ -41,12 +40,3 @@ pub fn Puzzle.next(self) -> Puzzle? {
 pub fn street_named(text: Str) -> Puzzle? { :street(try StreetNumber.of(try text.to_int())) }
 
 pub fn night_named(text: Str) -> Puzzle? { :night(try Date.parse(text)) }
-
-// Where to begin when the address doesn't say. It's none once all twelve streets are won.
-pub fn first_unwon(progress: Progress) -> Puzzle? {
-  for number in 1..=levels.size {
-    if not progress.best.has(Puzzle.street(number).key()) { return :street(number) }
-  }
-
-  none
-}

@@ -4,13 +4,10 @@ import ./play { Win }
 import ./progress { Progress }
 import ./puzzle { Puzzle }
 
-live slot = storage.slot("left-a-bit.progress", Progress())
+live slot = storage.slot("left-a-bit.progress", Progress(), from_text: Progress.read)
 
 pub live progress = @slot.value
 
-pub fn best(puzzle: Puzzle) -> Size? { @progress.best.get(puzzle.key()) }
+pub fn best(puzzle: Puzzle) -> Size? { @progress.best_of(puzzle) }
 
-pub fn record_win(win: Win) {
-  (key, shouts) = (win.puzzle.key(), win.shouts.size)
-  @slot.change(it => it.record(key, shouts))
-}
+pub fn record_win(win: Win) { @slot.change(it => it.record(win)) }

@@ -3,14 +3,14 @@ import locale
 import router
 import ./echo { Echo }
 import ./play { Play }
-import ./puzzle { Puzzle, first_unwon, night_named, street_named }
+import ./puzzle { Puzzle, night_named, street_named }
 import ./saved
 import ./shouting { Word }
 import ./sound
 import ./tune
 
 // The puzzle at the bare address. It's chosen once, so that Back returns to the same one.
-var home = first_unwon(saved.progress) else tonight()
+var home = saved.progress.first_unwon() else tonight()
 
 pub var play = Play(puzzle_in_address())
 pub live puzzle = @play.puzzle
