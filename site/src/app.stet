@@ -6,11 +6,15 @@ import ./directory { Directory }
 import ./help { Help }
 import ./keys
 import ./result { Result }
+import ./saved
 import ./scene/scene { Scene }
 import ./session
 import ./sound
 
 const config = site.Config { base: "./" }
+
+// Only a win changes the saved results, and only the Mute button saves anything else.
+claim never uses Storage.set except [saved.record_win, sound.toggle]
 
 type Popup = directory | help
 

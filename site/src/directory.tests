@@ -1,6 +1,7 @@
 import test_tabs { css, open_blank_tab, open_tab, role, wait }
 import time
 import ./driving { advice, angle, houses_with, play, score }
+import ./levels { levels }
 
 with test_tabs
 
@@ -85,7 +86,38 @@ test "an address that names no street, or damaged saved data, gives the first st
   tab = open_tab("/")
   tab.store(:local, "left-a-bit.progress", each("nonsense", `{"best":{"street-1":-4}}`))
   tab.visit("/?street={each("0", "13", "two", "99999999999999999999")}")
+  expect tab.is_visible("1. Kick-off Close") and tab.address() == "/?street=1"
+}
+
+test "the bare address becomes the street's own, so a reload or a friend gets the same street" {
+  tab = open_tab(each("/", "/?night=2027-02-30"))
+  expect tab.address() == "/?street=1"
+  play(tab, "2L 2L")
+  tab.reload()
   expect tab.is_visible("1. Kick-off Close")
+
+  tab.visit("/")
+  expect tab.is_visible("2. Contrary Row")
+  expect open_tab(tab.address(), browser: "friend").is_visible("2. Contrary Row")
+}
+
+test "Back gets past the bare address" {
+  tab = open_tab("/?street=3")
+  tab.visit("/")
+  tab.back()
+  expect tab.is_visible("3. Earshot Terrace")
+}
+
+test "every street's link leads to that street" {
+  tab = open_tab("/")
+  for index, level in levels {
+    tab.click("Streets")
+    tab.click(level.name)
+    expect tab.address() == "/?street={index + 1}"
+    expect tab.texts(css("header h2")) == ["{index + 1}. {level.name}"]
+    expect score(tab)[..2] == ["0", "{level.par}"]
+      and tab.count(css(".house")) == level.street.houses.size
+  }
 }
 
 test "tonight's street goes by the player's own date, and is kept apart from the twelve" {
@@ -128,7 +160,8 @@ test "with all twelve won, the page opens on tonight's street" {
   tab = open_tab("/")
   wins = List.filled_by(12, index => `"street-` + "{index + 1}" + `":20`).join(",")
   tab.store(:local, "left-a-bit.progress", `{"best":{` + wins + "}}")
-  tab.reload()
+  tab.visit("/")
+  expect tab.address() == "/?night={time.date(Clock.now())}"
   expect tab.has_text(css(".story"), "a new street every night")
 }
 

@@ -40,3 +40,14 @@ pub fn Puzzle.next(self) -> Puzzle? {
 pub fn street_named(text: Str) -> Puzzle? { :street(try StreetNumber.of(try text.to_int())) }
 
 pub fn night_named(text: Str) -> Puzzle? { :night(try Date.parse(text)) }
+
+// An address names the same puzzle for everybody.
+pub proof fn reads_back(number: StreetNumber, date: Date) {
+  claim street_named("{number}") == Puzzle.street(number)
+  claim night_named("{date}") == Puzzle.night(date)
+}
+
+// No two puzzles share a saved result.
+pub proof fn keys_differ(a: Puzzle, b: Puzzle) {
+  claim if a.key() == b.key() { a == b }
+}

@@ -22,7 +22,9 @@ pub view Result(on.browse) {
       <p>
         "Every screen clear in {@shouts.with_noun("shout", "shouts")}. "
         if @stars == 3 { "It can't be done in fewer." } else { "Par is {session.level.par}." }
-        if saved.progress.best_in(session.play) is some(best) and best < @shouts { " Your best is {best}." }
+        if saved.progress.best_in(session.play) is some(best) and best < @shouts {
+          " Your best is {best}."
+        }
       </p>
     </div>
     <div class="row">

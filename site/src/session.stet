@@ -9,10 +9,7 @@ import ./shouting { Word }
 import ./sound
 import ./tune
 
-// The puzzle at the bare address. It's chosen once, so that Back returns to the same one.
-var home = saved.progress.first_unwon() else tonight()
-
-pub var play = Play(puzzle_in_address())
+pub var play = Play(puzzle_in_address() else suggestion())
 pub live puzzle = @play.puzzle
 pub live level = @play.level
 pub live game = @play.game
@@ -27,20 +24,28 @@ pub var echo: Echo? = none
 
 pub var shows_result = false
 
+// What's said and acted out is about the game on show.
+tested claim if @shows_result { @play.game.is_won() }
+tested claim if @echo is some(last) { @play.game.shouts.last() == last.shout }
+
 pub fn tonight() -> Puzzle {
   :night(locale.local_date(Clock.now()) else panic("the clock is outside the calendar"))
 }
 
-fn puzzle_in_address() -> Puzzle {
+fn suggestion() -> Puzzle { saved.progress.first_unwon() else tonight() }
+
+fn puzzle_in_address() -> Puzzle? {
   street = street_named(router.query("street") else "")
   night = night_named(router.query("night") else "")
-  street else night else @home
+  street else night
 }
 
 task follow_address {
   restart on router.url
 
-  if @play.go_to(puzzle_in_address()) { hush() }
+  // A suggestion depends on the player, so it goes in the address, for a reload or a friend to get.
+  wanted = puzzle_in_address() else return router.replace(suggestion().address())
+  if @play.go_to(wanted) { hush() }
 }
 
 // The result waits for the last aerial to turn, and for any extra click that was meant as a shout.
