@@ -137,7 +137,6 @@ pub fn Game.replayed(street: Street, shouts: [Shout]) -> Game {
 
   var game = Game(street)
   for index, shout in shouts {
-    invariant game.street == street and game.aims() == after_plan(street, start, shouts[..index])
     invariant if can_play(street, start, shouts[..index]) { game.shouts == shouts[..index] }
 
     _ = game.shout(shout)

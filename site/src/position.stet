@@ -52,7 +52,6 @@ pub fn position_of(game: Game) -> Position {
 
   var position: Position = 0
   for house in 0..game.turns.size {
-    invariant position < position_count(game.street.houses.size)
     invariant every earlier in 0..house { aim_in(position, earlier) == game.aims()[earlier] }
 
     position = with_aim(position, house, game.aim(house))
@@ -61,6 +60,7 @@ pub fn position_of(game: Game) -> Position {
   position
 }
 
+// The position that a shout leads to, by the same rules as `Game.shout`.
 pub fn after(street: Street, position: Position, pictures: [Bool], shout: Shout) -> Position {
   spec aims = aims_in(street, position)
   proved require pictures == pictures_at(street, aims) and can_shout(street, aims, shout)
@@ -71,7 +71,6 @@ pub fn after(street: Street, position: Position, pictures: [Bool], shout: Shout)
   audience = audience_of(pictures, shout.window, street.houses[shout.window].voice.reach)
   var next = position
   for roof in audience.first..audience.last + 1 {
-    invariant if position < limit { next < limit }
     invariant every house in 0..aims.size {
       is_done = audience.first <= house < roof
       aim_in(next, house)

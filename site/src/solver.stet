@@ -63,6 +63,7 @@ pub fn solve(game: Game) -> List<Shout>? {
     proof stays_expanded(before, search)
   }
 
+  // Every position that can be reached has been tried.
   prove every other: List<Shout> { not wins(street, game.aims(), other) } by {
     no_win_sooner(search, other.size + 1)
   }
@@ -120,8 +121,6 @@ fn Search.follow(edit self, position: Position, pictures: [Bool], shout: Shout) 
     @arrivals[next] = Arrival { from: position, shout, count: @count + 1 }
     @found.push(next)
   }
-
-  prove 0 <= @distance(next) <= @count + 1
 }
 
 fn Search.next_round(edit self) -> List<Position> {
@@ -129,6 +128,7 @@ fn Search.next_round(edit self) -> List<Position> {
   replace(edit @found, [])
 }
 
+// The shouts by which the search got from the start to a position.
 fn Search.route(self, end: Position) -> List<Shout> {
   proved require @distance(end) >= 0
   claim result.size == @distance(end) and can_play(@street, aims_in(@street, @start), result)

@@ -12,12 +12,6 @@ proof fn within_stretch(from: Int, to: Int, low: Int, high: Int, part: Int, whol
   require whole > 0 and run.0 * whole <= (to - from).abs() * part <= run.1 * whole
 
   claim low * whole <= from * whole + (to - from) * part <= high * whole
-
-  if from < to {
-    prove (low - from) * whole <= run.0 * whole
-  } else {
-    prove (from - high) * whole <= run.0 * whole
-  }
 }
 
 // A line that passes the tests in `blocks` meets the area as soon as it's both between its sides
@@ -43,6 +37,8 @@ proof fn first_touch(area: Area, from: Point, to: Point) {
   // With corners on both sides of it, the line can't leave one pair of edges before the other.
   prove width * (area.bottom - area.top) >= 0 and height * (area.right - area.left) >= 0
   prove y_out * width >= 0 and x_out * height >= 0
+
+  // The cases make these two quick to prove.
   prove x_in * height <= y_out * width by {
     cases x_in == 0
     cases from.x < to.x
@@ -56,14 +52,15 @@ proof fn first_touch(area: Area, from: Point, to: Point) {
   }
 
   if x_in == 0 and y_in == 0 {
+    // It starts inside.
     prove holds_point(area, from, to, 0, 1)
   } else if x_in > 0 and x_in * height >= y_in * width {
+    // It comes in through a side.
     within_stretch(from.x, to.x, area.left, area.right, x_in, width)
-    within_stretch(from.y, to.y, area.top, area.bottom, x_in, width)
     prove holds_point(area, from, to, x_in, width)
   } else {
+    // It comes in through the top or the bottom.
     within_stretch(from.x, to.x, area.left, area.right, y_in, height)
-    within_stretch(from.y, to.y, area.top, area.bottom, y_in, height)
     prove holds_point(area, from, to, y_in, height)
   }
 }

@@ -94,8 +94,6 @@ proof fn stays_expanded(before: Search, now: Search) {
   claim every p: Position {
     if before.has_expanded(p) { now.has_expanded(p) }
   }
-
-  stays_followed(before, now)
 }
 
 // A short plan stays among the positions that have been explored.
@@ -106,11 +104,7 @@ proof fn stays_in_reach(search: Search, count: Int, plan: [Shout]) {
 
   claim search.has_reached(after_plan(search.street, aims, plan), plan.size)
 
-  if plan.size > 0 {
-    stays_in_reach(search, count, plan[..plan.size - 1])
-  } else {
-    prove search.distance(search.start) == 0
-  }
+  if plan.size > 0 { stays_in_reach(search, count, plan[..plan.size - 1]) }
 }
 
 // None of those positions is a win.
