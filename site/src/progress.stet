@@ -32,6 +32,12 @@ pub fn Progress.read(text: Str) -> Progress? {
     if json.means(text, saved) { result == saved }
   }
 
+  claim if json.try_decode<Progress>(text) is none
+      and json.try_decode<Damaged>(text) is some(damaged) {
+    result is some(kept)
+      and every key, entry in damaged.best { kept.best.get(key) == number_in(entry) }
+  }
+
   json.try_decode<Progress>(text) else salvage(try json.try_decode<Damaged>(text))
 }
 
