@@ -7,7 +7,8 @@ shouts as you can.
 
 There are twelve streets, and a new one for every night. Click a house and then a shout, or press
 its door number and then ← or →. Undo and hints cost nothing. Your best results are kept in the
-browser, and a game in progress isn't. To share a street, send its address.
+browser, and a game in progress isn't. To share a street, send its address. An address that names no
+street changes to that of the first one you haven't won, or of tonight's once you've won all twelve.
 
     stet run --watch    # serves it at http://127.0.0.1:8080
     stet test           # needs Node 22.15 or later, and Chromium
@@ -36,29 +37,70 @@ Where the brief is silent:
 - A transmitter is blocked if the straight line to it touches a landmark's rectangle.
 - Par is the fewest shouts that win. It earns three stars, up to three more shouts earn two, and any
   other win earns one.
+- A saved result that's damaged, or under par, counts as no result, and the others are kept. If the
+  saved text can't be read at all, the page starts afresh and the next win puts that text aside,
+  under `left-a-bit.progress.unread`.
 
 ## What's proved
 
-These hold for every street and every position:
+These hold for every street and every position.
+
+**Shouts and screens**
 
 - A shout is taken from any open window, and from no other. One that's refused changes nothing.
 - Just those helpers hear who are in earshot, or at the end of an unbroken chain of houses that were
   clear before the shout. Each of them turns one notch, and no other aerial moves.
-- The other word, or the other way of facing, turns an aerial the other way. That left is
-  anticlockwise from behind is only tested, and so is how far each voice carries.
+- Earshot is the same roof for Gran, one door for an ordinary voice and two for the megaphone.
+- Left is anticlockwise from behind. The other word, or the other way of facing, reverses that.
 - A screen is clear just when its aerial is on the notch nearest to a transmitter that nothing
   blocks, and the game is won just when every screen is clear.
-- A line of sight that's counted as free passes through no landmark. That a blocked one really does
-  touch a landmark is only tested.
-- Stars follow par as above, and recording a win never loses or worsens a best result.
+- A line of sight is blocked just when some point of it is in a landmark's rectangle.
+
+**Pars and hints**
+
+- Every street, a night's included, can be cleared in par, and in no fewer shouts. A night's par is
+  from 5 to 8.
+- A hint is the first shout of a shortest win from the game as it stands, and its count is that
+  win's length. It says that there's no way just when there's none.
+- The solver always ends, and can't panic unless the browser runs out of memory or stack.
+
+**Whatever a handler does**
+
+- A new or restarted game has no shouts, and every aerial at its start.
+- After any Undo, Redo, Restart or change of street, the game is a game of the puzzle that the page
+  has open, and its aerials are where its shouts put them.
+- Only recording a win, or muting, saves anything. A win can't be recorded unless its shouts really
+  clear its street, and it goes under that street's name, which no other puzzle shares.
+
+**Results**
+
+- Stars follow par as above, and a saved number that's under par is never given as a best.
+- Recording a win leaves the better of it and the old best, and changes no other puzzle's result.
+- The text that's written for the results reads back with all of them. If one entry isn't a count of
+  shouts, every entry that is one is kept.
+- A street's number or a night's date, once written out, reads back as that puzzle.
+
+The proofs stop at values. They don't say what's drawn, or what the browser stores, and those that
+mention a night assume that the search for its street ends.
 
 ## What's only tested
 
-- The solver, and so every par and hint. It's compared with a slow search that plays the real game,
-  on generated streets of three houses. It confirms each of the twelve pars, and a month of nights.
+- Which position Undo and Redo go to. They're compared with a plain list of positions.
+- That the page records every win, and that the few lines in saved.stet keep and read the results as
+  above, over a reload, in a second tab and with a damaged entry. A browser has no lock on its
+  storage, so of two wins in two tabs within a few milliseconds, one may be lost.
+- That links name the right street, that the page follows its address, and that the result and the
+  speech bubbles go when their position does.
+- That a night's street is the same for everybody, and doesn't change. One night is pinned house by
+  house, in the page too, and all of 2027 by a checksum.
 - That the search for a night's street ends. It tries streets until one has a par from 5 to 8.
-- The page: that it draws the game as it stands, and its buttons, keys, Undo, addresses, saving, and
-  fit on five sizes of screen.
+- Where each aerial stands in the picture, which the claims about sight take from the code.
+- The page: that it draws the game as it stands, and its words, buttons, keys, and fit on five sizes
+  of screen.
+
+The claims could share a mistake with the code, so model.tests has the game over again, with none of
+the program's rules. It's compared with lines of sight, shouts, the twelve pars, a month of nights,
+and the solver on generated streets of up to six houses.
 
 Animations were checked by eye. A test counts the notes that a shout makes, but nobody has listened
 to them, or tried the houses' descriptions with a screen reader.
@@ -70,14 +112,18 @@ It's all in site/src.
 | Files | What they hold |
 |-|-|
 | sight, street, shouting, game, progress | The rules, and their claims |
-| solver, levels, nightly, puzzle | The puzzles |
+| plans | What a list of shouts does, as the claims put it |
+| position, solver, hint | The search for the fewest shouts |
+| level, levels, nightly, puzzle | The puzzles |
+| play | The puzzle on show, and what a player can do to it |
 | session, saved, keys | The page's state, and what changes it |
+| proofs/ | The longer proofs |
 | app, controls, result, directory, help, popup, stars, wording | The page around the picture |
 | scene/ | The picture |
 | echo, tune, sound | When each part of a shout is shown, and how it sounds |
 
 A night's street is built from its date and the five-house streets in levels.stet. Changing those
-changes every night, including ones that people have saved or shared.
+changes every night, including ones that people have saved or shared, and fails nightly.tests.
 
 Of Stet's parts, it uses the look, icons, widgets/dialog, widgets/shortcuts and extra/undo. It leaves
 extra/zoomable, because a shout affects the whole street, which has to stay in view, and because its
