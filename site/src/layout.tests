@@ -16,6 +16,13 @@ test "the widest street and all its controls fit the window, whatever its shape"
   expect tab.bounding_box(role(:button, "No. 6")).width >= 44.0
 }
 
+test "both shouts and Hint are in view on a large phone that's on its side" {
+  tab = open_tab("/")
+  tab.resize(960, 480)
+  box = tab.bounding_box(each("Left a bit!", "Right a bit!", "Hint"))
+  expect box.x + box.width <= 960.0
+}
+
 test "the street stays still while the advice changes and the result comes up" {
   (width, height) = each((390, 800), (1280, 720))
   tab = open_tab("/")
