@@ -23,6 +23,31 @@ test "both shouts and Hint are in view on a large phone that's on its side" {
   expect box.x + box.width <= 960.0
 }
 
+// The widths and heights take in both sides of each size at which the layout changes.
+test "at every size, the controls and the result fit across, and down if there's room" {
+  set_time_limit(3m)
+  tab = open_tab("/?street=1")
+  tab.set_reduced_motion(true)
+  if each(false, true) {
+    play(tab, "2L 2L")
+    wait(2s)
+    expect tab.is_visible("Next street")
+  } else {
+    tab.click("Hint")
+  }
+
+  for width in [320, 430, 568, 799, 800, 1280] {
+    for height in [320, 360, 400, 440, 480, 511, 512, 568, 720, 1100] {
+      tab.resize(width, height)
+      has_room = height >= 568 or width >= 568
+      for box in tab.bounding_boxes(css("a, button, .window, .advice, .score")) {
+        expect box.x >= 0.0 and box.x + box.width <= F64(width)
+        if has_room { expect box.y >= 0.0 and box.y + box.height <= F64(height) }
+      }
+    }
+  }
+}
+
 test "the street stays still while the advice changes and the result comes up" {
   (width, height) = each((390, 800), (1280, 720))
   tab = open_tab("/")
