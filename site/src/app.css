@@ -1,6 +1,6 @@
 .game {
   display: grid;
-  grid-template: auto minmax(15rem, 1fr) auto / minmax(0, 1fr);
+  grid-template: auto minmax(12rem, 1fr) auto / minmax(0, 1fr);
   height: 100dvh;
   color: var(--cream);
 }
@@ -31,7 +31,9 @@ h2 small { color: var(--haze); font: 0.9rem var(--font-sans); white-space: nowra
   text-wrap: balance;
 }
 
+/* What's in the footer is sized by the footer's width, which may be much less than the window's. */
 footer {
+  container-type: inline-size;
   display: grid;
   grid-template: "advice advice advice" auto "score shouts tools" auto / 1fr minmax(0, 26rem) 1fr;
   align-content: center;

@@ -9,7 +9,7 @@
   background: var(--color);
   box-shadow: 0 4px 0 color-mix(in srgb, var(--color) 55%, black);
   color: var(--ink);
-  font: bold clamp(0.95rem, 4.2vmin, 1.25rem) var(--font-heading);
+  font: bold clamp(0.95rem, 4.2cqi, 1.25rem) var(--font-heading);
   touch-action: manipulation;
 }
 
@@ -20,10 +20,10 @@
 .shout:active { translate: 0 3px; box-shadow: none }
 .shout[aria-disabled="true"] { opacity: 0.4; filter: none; translate: none; cursor: not-allowed }
 
-.score { grid-area: score; display: flex; gap: clamp(0.5rem, 2.4vmin, 1.75rem); margin: 0 }
+.score { grid-area: score; display: flex; gap: clamp(0.5rem, 2.4cqi, 1.75rem); margin: 0 }
 .score div { display: flex; flex-direction: column-reverse; align-items: center }
 .score dt { color: var(--haze); font-size: 0.8rem }
-.score dd { margin: 0; font: bold clamp(1.1rem, 5vmin, 1.5rem) / 1.15 var(--font-heading) }
+.score dd { margin: 0; font: bold clamp(1.1rem, 5cqi, 1.5rem) / 1.15 var(--font-heading) }
 
 .shout.hinted { outline: 3px solid white; outline-offset: 3px }
 
@@ -33,7 +33,7 @@
   flex-direction: column;
   gap: 0.15rem;
   height: 3.25rem;
-  padding: 0 clamp(0.2rem, 1.4vmin, 0.7rem);
+  padding: 0 clamp(0.2rem, 1.4cqi, 0.7rem);
   font-size: 0.8rem;
 }
 

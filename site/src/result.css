@@ -9,8 +9,8 @@
   animation: rise 0.35s;
 }
 
-.earned { display: flex; font-size: clamp(1.6rem, 7vmin, 2.4rem) }
-h2 { margin: 0; font: bold clamp(1.1rem, 5vmin, 1.5rem) var(--font-heading) }
+.earned { display: flex; font-size: clamp(1.6rem, 7cqi, 2.4rem) }
+h2 { margin: 0; font: bold clamp(1.1rem, 5cqi, 1.5rem) var(--font-heading) }
 p { margin: 0.15rem 0 0; color: var(--haze) }
 .row > * { height: 2.9rem; padding: 0 1.1rem; font-size: 1rem }
 .row > button { background: #262c66 }
