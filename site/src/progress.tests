@@ -36,6 +36,19 @@ test "whatever JSON one result turns into, the others are still read" (damage: j
   expect progress.best_of(:street(1)) == 4 and progress.best_of(:street(3)) == 3
 }
 
+test "a repeated or deeply nested entry doesn't take the others with it" {
+  damage = each(`3,"street-2":3`, "[".repeat(200) + "]".repeat(200))
+  text = `{"best":{"street-1":4,"street-2":` + damage + `,"street-3":3}}`
+  progress = Progress.read(text) else panic("nothing was read")
+  expect progress.best_of(:street(1)) == 4 and progress.best_of(:street(3)) == 3
+}
+
+test "a result that's written as 4.0 counts, whether or not another is damaged" {
+  other = each("2", "-1")
+  progress = Progress.read(`{"best":{"street-1":4.0,"street-2":` + other + "}}")
+  expect progress?.best_of(:street(1)) == 4
+}
+
 test "a result under a name that this version doesn't know is kept" {
   var progress = Progress.read(`{"best":{"street-13":1,"street-2":-1}}`) else panic("it's unread")
   progress.record(win_after(0))
