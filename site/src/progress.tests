@@ -36,6 +36,37 @@ test "whatever JSON one result turns into, the others are still read" (damage: j
   expect progress.best_of(:street(1)) == 4 and progress.best_of(:street(3)) == 3
 }
 
+type Number = Int where 1 <= it <= 4
+type Depth = Int where 0 <= it <= 300
+type Entry = count(u16) | count_with_point(u16) | anything(json.Sample) | nested(Depth)
+
+fn text_of(entries: [(Number, Entry)]) -> Text {
+  members = entries.map(
+    ((number, entry)) => `"street-` + "{number}" + `":` + match entry {
+      :count(shouts) => "{shouts}"
+      :count_with_point(shouts) => "{shouts}.0"
+      :anything(sample) => sample.tree().json()
+      :nested(depth) => "[".repeat(depth) + "null" + "]".repeat(depth)
+    }
+  )
+
+  `{"best":{` + members.join(",") + "}}"
+}
+
+test "each street gets what its last entry would give alone, whatever the others are" (
+  entries: List<(Number, Entry)>,
+) {
+  together = Progress.read(text_of(entries)) else panic("nothing was read")
+  for number in 1..=4 {
+    key = "street-{number}"
+    expect together.best.get(key) == match entries.last_where(it => it.0 == number) {
+      none | some((_, :nested(_))) => none
+      some((_, :count(shouts) | :count_with_point(shouts))) => Size(shouts)
+      some(last) => Progress.read(text_of([last]))?.best.get(key)
+    }
+  }
+}
+
 test "a repeated or deeply nested entry doesn't take the others with it" {
   damage = each(`3,"street-2":3`, "[".repeat(200) + "]".repeat(200))
   text = `{"best":{"street-1":4,"street-2":` + damage + `,"street-3":3}}`
