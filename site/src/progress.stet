@@ -24,7 +24,8 @@ pub Progress is Json
 
 pub fn Progress.new() -> Progress { Progress {} }
 
-data Damaged is Json { best: Map<Text, json.Tree> }
+// Each entry is left unread, so that nothing in one of them can spoil the rest.
+data Damaged is Json { best: Map<Text, json.RawJson> }
 
 // Reads what was saved. If some of its results are damaged, it keeps the rest.
 pub fn Progress.read(text: Str) -> Progress? {
@@ -34,26 +35,38 @@ pub fn Progress.read(text: Str) -> Progress? {
 
   claim if json.try_decode<Progress>(text) is none
       and json.try_decode<Damaged>(text) is some(damaged) {
-    result is some(kept)
-      and every key, entry in damaged.best { kept.best.get(key) == number_in(entry) }
+    result is some(kept) and every key, entry in damaged.best {
+      kept.best.get(key) == json.try_decode<Size>(entry.text())
+    }
   }
 
-  json.try_decode<Progress>(text) else salvage(try json.try_decode<Damaged>(text))
+  if json.try_decode<Progress>(text) is some(sound) { return sound }
+  damaged = json.try_decode<Damaged>(text) else (last_of_each_name(text) catch _ { return none })
+  salvage(damaged)
+}
+
+// Decoding refuses a whole text if a name is repeated in it.
+fn last_of_each_name(text: Str) -> Damaged {
+  saved = json.parse_with(text, json.Options { allow_duplicates: true, keep_deeper_raw: true })
+  var best = Map<Text, json.RawJson>()
+  for entry in saved.at("best").entries() { best[entry.name] = entry.value.raw() }
+  Damaged { best }
 }
 
 fn salvage(damaged: Damaged) -> Progress {
-  claim every key, entry in damaged.best { result.best.get(key) == number_in(entry) }
+  claim every key, entry in damaged.best {
+    result.best.get(key) == json.try_decode<Size>(entry.text())
+  }
+
   claim every key, _ in result.best { damaged.best.has(key) }
 
   var best = Map<Text, Size>()
   for key, entry in damaged.best {
-    if number_in(entry) is some(shouts) { best[key] = shouts }
+    if json.try_decode<Size>(entry.text()) is some(shouts) { best[key] = shouts }
   }
 
   Progress { best }
 }
-
-fn number_in(entry: json.Tree) -> Size? { Size.of(try entry.as_int()) }
 
 // Nobody can beat par, so a saved number that does is no result.
 fn Progress.best_given(self, puzzle: Puzzle, par: Size) -> Size? {
