@@ -55,6 +55,14 @@ test "wins from two tabs are both kept, and a new visit begins at the first stre
   expect [1, 2, 3].map(n => tab.count(css("li:nth-child({n}) .lit"))) == [3, 2, 0]
 }
 
+test "a screen reader is told a street's par, best and stars" {
+  tab = open_tab("/?street=1")
+  play(tab, "2R 2L 2L 2L")
+  tab.click("Streets")
+  name = tab.name_of(css("li:first-child a"))
+  for part in ["1. Kick-off Close", "Par 2, best 4", "2 of 3 stars"] { expect name.contains(part) }
+}
+
 test "any street can be chosen from the list, and Back returns to the one before" {
   tab = open_tab("/?street=3")
   play(tab, "1L")
