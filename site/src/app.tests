@@ -1,5 +1,5 @@
 import math { pi }
-import test_tabs { css, open_tab, role }
+import test_tabs { css, open_tab, role, wait }
 import ./driving { advice, angle, houses_with, play, score }
 
 with test_tabs
@@ -170,6 +170,19 @@ test "the sound stays muted after a reload" {
   tab.reload()
   tab.click("Unmute")
   expect tab.is_visible("Mute")
+}
+
+// A screen reader says a control's label in place of what's written in it.
+test "on every screen, only a control with no words of its own has a label" {
+  tab = open_tab("/")
+  if each(false, true) {
+    play(tab, "2L 2L")
+    wait(2s)
+  }
+
+  if each(none, some("Streets"), some("How to play")) is some(popup) { tab.click(popup) }
+  labelled = tab.texts(css("a[aria-label], button[aria-label], [role='button'][aria-label]"))
+  expect not labelled.is_empty() and labelled.filter(words => not words.is_blank()) == []
 }
 
 test "nothing that someone clicks or presses breaks the page" {
