@@ -24,7 +24,6 @@ pub view Directory(on.close) {
         <li>
           <a
             href={puzzle.address()}
-            aria-label={level.name}
             aria-current={if puzzle == session.puzzle { "page" }}
             on.click={on.close()}
           >
@@ -41,7 +40,6 @@ pub view Directory(on.close) {
     <a
       class="tonight"
       href={@tonight.address()}
-      aria-label="Tonight's street"
       aria-current={if @tonight == session.puzzle { "page" }}
       on.click={on.close()}
     >

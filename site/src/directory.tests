@@ -1,6 +1,6 @@
 import test_tabs { css, open_blank_tab, open_tab, role, wait }
 import time
-import ./driving { advice, angle, houses_with, play, score }
+import ./driving { advice, angle, choose, houses_with, play, score }
 import ./levels { levels }
 
 with test_tabs
@@ -66,8 +66,7 @@ test "a screen reader is told a street's par, best and stars" {
 test "any street can be chosen from the list, and Back returns to the one before" {
   tab = open_tab("/?street=3")
   play(tab, "1L")
-  tab.click("Streets")
-  tab.click("Parade Road")
+  choose(tab, "Parade Road")
   expect tab.count(role(:dialog)) == 0
   expect tab.is_visible("7. Parade Road") and score(tab) == ["0", "5", "0/5"]
   tab.back()
@@ -77,8 +76,7 @@ test "any street can be chosen from the list, and Back returns to the one before
 test "choosing the street that's being played keeps its game" {
   tab = open_tab("/")
   play(tab, "1L")
-  tab.click("Streets")
-  tab.click("Kick-off Close")
+  choose(tab, "Kick-off Close")
   expect score(tab)[0] == "1"
 }
 
@@ -119,8 +117,7 @@ test "Back gets past the bare address" {
 test "every street's link leads to that street" {
   tab = open_tab("/")
   for index, level in levels {
-    tab.click("Streets")
-    tab.click(level.name)
+    choose(tab, level.name)
     expect tab.address() == "/?street={index + 1}"
     expect tab.texts(css("header h2")) == ["{index + 1}. {level.name}"]
     expect score(tab)[..2] == ["0", "{level.par}"]
@@ -132,8 +129,7 @@ test "tonight's street goes by the player's own date, and is kept apart from the
   tab = open_blank_tab()
   tab.set_time_zone("Pacific/Honolulu")
   tab.visit("/")
-  tab.click("Streets")
-  tab.click("Tonight's street")
+  choose(tab, "Tonight's street")
   expect tab.address() == "/?night={time.date(Clock.now() - 10h)}"
   par = score(tab)[1]
   for _ in 0..(par.to_int() else 0) {
@@ -218,8 +214,7 @@ test "text that can't be read at all is put aside, and not written over" {
 test "a win is saved under the street that was won, and nothing else is saved" {
   tab = open_tab("/?street=1")
   play(tab, "2L")
-  tab.click("Streets")
-  tab.click("Contrary Row")
+  choose(tab, "Contrary Row")
   play(tab, "2R")
   for button in ["Hint", "Undo", "Redo", "Restart", "Undo"] { tab.click(button) }
   expect tab.stored(:local, progress_key) is none

@@ -9,6 +9,12 @@ pub fn play(tab: BrowserTab, shouts: Str) {
   }
 }
 
+// Opens the list of streets, and follows the link to one.
+pub fn choose(tab: BrowserTab, street: Str) {
+  tab.click("Streets")
+  tab.click(css("dialog a", showing: street))
+}
+
 // The shouts, the par and the clear screens.
 pub fn score(tab: BrowserTab) -> List<Text> { tab.texts(css(".score dd")) }
 
