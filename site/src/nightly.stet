@@ -23,7 +23,7 @@ const last_names: List<Text> = ["Street", "Terrace", "Row", "Lane", "Close", "Me
 const voices: List<Voice> = [:ordinary, :ordinary, :ordinary, :ordinary, :whisper, :megaphone]
 
 pub fn level_for(night: Date) -> Level {
-  claim easiest_par <= result.par <= hardest_par
+  claim 5 <= result.par <= 8
 
   var rng = random.new(night.day_number())
   name = "{one_of(first_names, edit rng)} {one_of(last_names, edit rng)}"

@@ -9,6 +9,11 @@ import ./plans { starting_aims, wins }
 import ./puzzle { Puzzle }
 import ./shouting { Shout, Word }
 
+part proofs/play
+
+// Undo goes back this far, and forgets what came before.
+const undo_steps = 1000
+
 pub type Play {
   pub readonly puzzle: Puzzle,
   pub readonly level: Level,
@@ -21,6 +26,9 @@ pub type Play {
 }
   claim @level == @puzzle.level() and @game.street == @level.street
   claim @hint is none or is_true_of(@hint, @game)
+  // A hint lights up only a word, so the window that it's meant for has to be the picked one.
+  claim if @hint is some(:next(best, _)) { @picked == best.window }
+  claim @history.max_steps == undo_steps
   claim every method except [go_to] { @puzzle == old @puzzle }
 
 // A real win of a puzzle, which is all that can be recorded.
@@ -37,7 +45,7 @@ pub fn Play.new(puzzle: Puzzle) -> Play {
   claim result.hint is none and result.picked is none
 
   level = puzzle.level()
-  Play { puzzle, game: Game(level.street), level, history: undo.History.new() }
+  Play { puzzle, game: Game(level.street), level, history: undo.History.new(max_steps: undo_steps) }
 }
 
 // Going to the puzzle that's already on show keeps its game. Returns whether it was another.
@@ -60,7 +68,7 @@ pub fn Play.pick(edit self, window: Int) {
 // Returns none, and changes nothing, unless an open window is picked.
 pub fn Play.shout(edit self, word: Word) -> Echo? {
   claim (result is not none) == (old @picked is some(window) and old @game.is_open(window))
-  claim if result is none { identical(self, old self) }
+  claim if result is none { identical(self, old self) } else { @can_undo() }
   claim if result is some(echo) {
     echo.shout.window == old @picked
       and echo.shout.word == word
@@ -82,6 +90,7 @@ pub fn Play.can_undo(self) -> Bool { @history.can_undo() }
 pub fn Play.can_redo(self) -> Bool { @history.can_redo() }
 
 pub fn Play.undo(edit self) -> Bool {
+  claim result == old @can_undo()
   claim result or @game == old @game
 
   var shouts = copy @game.shouts
@@ -91,6 +100,7 @@ pub fn Play.undo(edit self) -> Bool {
 }
 
 pub fn Play.redo(edit self) -> Bool {
+  claim result == old @can_redo()
   claim result or @game == old @game
 
   var shouts = copy @game.shouts
@@ -110,7 +120,6 @@ pub fn Play.restart(edit self) {
 
 pub fn Play.ask_for_hint(edit self) {
   claim is_true_of(@hint, @game) and @game == old @game
-  claim if @hint is some(:next(best, _)) { @picked == best.window }
 
   @hint = hint_for(@game)
   if @hint is some(:next(best, _)) { @picked = best.window }
