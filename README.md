@@ -16,6 +16,19 @@ street changes to that of the first one you haven't won, or of tonight's once yo
 
 It's written in Stet, whose pages are experimental. It has been tried only in Chromium.
 
+## Questions for the owner
+
+The brief doesn't settle these.
+
+- **Should a game in progress be kept?** A reload, or going to another street and back, loses it
+  without a warning. Its shouts could be saved for each street instead.
+- **Should saved text that isn't JSON be searched for results?** If it's cut short, say, every star
+  goes and the player isn't told. The text is kept, but nothing reads it. A search could rescue most
+  results, but might take a damaged number for a real one.
+- **Should future nights be playable?** Any date in the address works, and its win counts. They
+  could be refused, but then a link from a friend whose date is already tomorrow wouldn't open.
+- **Should a win by hints earn three stars?** It does, and so following the hints wins them all.
+
 ## The rules
 
 From the brief:
@@ -37,9 +50,10 @@ Where the brief is silent:
 - A transmitter is blocked if the straight line to it touches a landmark's rectangle.
 - Par is the fewest shouts that win. It earns three stars, up to three more shouts earn two, and any
   other win earns one.
-- A saved result that's damaged, or under par, counts as no result, and the others are kept. If the
-  saved text can't be read at all, the page starts afresh and the next win puts that text aside,
-  under `left-a-bit.progress.unread`.
+- Undo goes back as far as 1,000 steps, and a Restart is one of them.
+- A saved result that's damaged, or under par, counts as no result, and the others are kept. If a
+  name is repeated, its last entry counts. If the saved text can't be read at all, the page starts
+  afresh and the next win puts that text aside, under `left-a-bit.progress.unread`.
 
 ## What's proved
 
@@ -61,7 +75,8 @@ These hold for every street and every position.
 - Every street, a night's included, can be cleared in par, and in no fewer shouts. A night's par is
   from 5 to 8.
 - A hint is the first shout of a shortest win from the game as it stands, and its count is that
-  win's length. It says that there's no way just when there's none.
+  win's length. Its window stays picked for as long as it stands. It says that there's no way just
+  when there's none.
 - The solver always ends, and can't panic unless the browser runs out of memory or stack.
 
 **Whatever a handler does**
@@ -69,6 +84,8 @@ These hold for every street and every position.
 - A new or restarted game has no shouts, and every aerial at its start.
 - After any Undo, Redo, Restart or change of street, the game is a game of the puzzle that the page
   has open, and its aerials are where its shouts put them.
+- Undo straight after a shout, or after a Restart, brings back the game before it, and Redo then
+  makes that shout again.
 - Only recording a win, or muting, saves anything. A win can't be recorded unless its shouts really
   clear its street, and it goes under that street's name, which no other puzzle shares.
 
@@ -76,8 +93,9 @@ These hold for every street and every position.
 
 - Stars follow par as above, and a saved number that's under par is never given as a best.
 - Recording a win leaves the better of it and the old best, and changes no other puzzle's result.
-- The text that's written for the results reads back with all of them. If one entry isn't a count of
-  shouts, every entry that is one is kept.
+- The text that's written for the results reads back with all of them. If some entries aren't counts
+  of shouts, but the text is still a JSON table of results with no name repeated, every entry that
+  is a count is kept.
 - A street's number or a night's date, once written out, reads back as that puzzle.
 
 The proofs stop at values. They don't say what's drawn, or what the browser stores, and those that
@@ -85,7 +103,8 @@ mention a night assume that the search for its street ends.
 
 ## What's only tested
 
-- Which position Undo and Redo go to. They're compared with a plain list of positions.
+- Where a longer run of Undo and Redo goes. It's compared with a plain list of positions.
+- Reading saved results in which a name is repeated.
 - That the page records every win, and that the few lines in saved.stet keep and read the results as
   above, over a reload, in a second tab and with a damaged entry. A browser has no lock on its
   storage, so of two wins in two tabs within a few milliseconds, one may be lost.
@@ -95,15 +114,17 @@ mention a night assume that the search for its street ends.
   house, in the page too, and all of 2027 by a checksum.
 - That the search for a night's street ends. It tries streets until one has a par from 5 to 8.
 - Where each aerial stands in the picture, which the claims about sight take from the code.
-- The page: that it draws the game as it stands, and its words, buttons, keys, and fit on five sizes
-  of screen.
+- The page: that it draws the game as it stands, and its words, buttons, keys, and fit in windows
+  from 320 pixels wide. One that's under 568 pixels both ways may have to be scrolled down.
 
 The claims could share a mistake with the code, so model.tests has the game over again, with none of
 the program's rules. It's compared with lines of sight, shouts, the twelve pars, a month of nights,
 and the solver on generated streets of up to six houses.
 
-Animations were checked by eye. A test counts the notes that a shout makes, but nobody has listened
-to them, or tried the houses' descriptions with a screen reader.
+Animations, and that Mute stops the sound, were checked by hand. A test counts the notes that a shout
+makes, but nobody has listened to them. Tests read what a screen reader is given, but nobody has
+tried one. If a browser suspends the page's sound it stays off until a reload, and if it has Web
+Audio but refuses to start it, shouts fail until the sound is muted.
 
 ## The code
 
