@@ -84,8 +84,8 @@ These hold for every street and every position.
 - A new or restarted game has no shouts, and every aerial at its start.
 - After any Undo, Redo, Restart or change of street, the game is a game of the puzzle that the page
   has open, and its aerials are where its shouts put them.
-- Undo straight after a shout, or after a Restart, brings back the game before it, and Redo then
-  makes that shout again.
+- Undo straight after a shout takes it back, and Redo then makes it again. Undo straight after a
+  Restart brings back any shouts that it dropped.
 - Only recording a win, or muting, saves anything. A win can't be recorded unless its shouts really
   clear its street, and it goes under that street's name, which no other puzzle shares.
 
