@@ -6,8 +6,8 @@ turns his aerial one notch, by his own idea of left. Get every screen clear at o
 shouts as you can.
 
 There are twelve streets, and a new one for every night. Click a house and then a shout, or press
-its door number and then ← or →. Undo and hints cost nothing. Your best results are kept in the
-browser, and a game in progress isn't. To share a street, send its address. An address that names no
+its door number and then ← or →. Undo and hints cost nothing. Your best results and your games
+in progress are kept in the browser. To share a street, send its address. An address that names no
 street changes to that of the first one you haven't won, or of tonight's once you've won all twelve.
 
     stet run --watch    # serves it at http://127.0.0.1:8080
@@ -15,19 +15,6 @@ street changes to that of the first one you haven't won, or of tonight's once yo
     stet release        # writes the site to site/dist, which works from any folder
 
 It's written in Stet, whose pages are experimental. It has been tried only in Chromium.
-
-## Questions for the owner
-
-The brief doesn't settle these.
-
-- **Should a game in progress be kept?** A reload, or going to another street and back, loses it
-  without a warning. Its shouts could be saved for each street instead.
-- **Should saved text that isn't JSON be searched for results?** If it's cut short, say, every star
-  goes and the player isn't told. The text is kept, but nothing reads it. A search could rescue most
-  results, but might take a damaged number for a real one.
-- **Should future nights be playable?** Any date in the address works, and its win counts. They
-  could be refused, but then a link from a friend whose date is already tomorrow wouldn't open.
-- **Should a win by hints earn three stars?** It does, and so following the hints wins them all.
 
 ## The rules
 
@@ -49,11 +36,37 @@ Where the brief is silent:
   bearing. The dial is drawn with that notch on the true bearing.
 - A transmitter is blocked if the straight line to it touches a landmark's rectangle.
 - Par is the fewest shouts that win. It earns three stars, up to three more shouts earn two, and any
-  other win earns one.
+  other win earns one. A win by hints earns its stars like any other.
+- Any night can be played, even a future one, and its win counts.
 - Undo goes back as far as 1,000 steps, and a Restart is one of them.
 - A saved result that's damaged, or under par, counts as no result, and the others are kept. If a
   name is repeated, its last entry counts. If the saved text can't be read at all, the page starts
-  afresh and the next win puts that text aside, under `left-a-bit.progress.unread`.
+  afresh and the next win puts that text aside, under `left-a-bit.progress.unread`. Text that isn't
+  JSON is only put aside, and never searched for results.
+- Of two wins in two tabs at the same instant, one may be lost.
+
+A game in progress:
+
+- Every street and every night keeps its own game, as it stands after each shout, Undo, Redo or
+  Restart. Just opening a street saves nothing.
+- However you come back to it, the count of shouts and every aerial are as you left them. No window
+  is picked, no hint shows, and nothing is acted out or sounded.
+- Undo then takes those shouts back one at a time. What Redo held, and a game that Restart dropped,
+  aren't kept.
+- A game that's won, or has no shouts, isn't in progress, so its street opens afresh. A win counts
+  the shouts from before and after a break.
+- Streets says how many shouts in each game is, tonight's included.
+- A saved game that's damaged, has a shout that its street would refuse, or is already won is ignored
+  whole, and nothing else is lost. No saved game gives you a star or costs you one.
+- A tab's game never changes because of another tab. If two play the same street, the one that moved
+  last is kept.
+- If the browser won't store anything, the game still plays.
+
+Sound:
+
+- Nothing that the sound does can stop or change a game, and a muted page is silent.
+- If the browser refuses to start the sound, or suspends it, the game goes on in silence. Each shout
+  asks for it again, and is heard if the browser agrees. No shout is played late.
 
 ## What's proved
 
@@ -106,8 +119,7 @@ mention a night assume that the search for its street ends.
 - Where a longer run of Undo and Redo goes. It's compared with a plain list of positions.
 - Reading saved results in which a name is repeated.
 - That the page records every win, and that the few lines in saved.stet keep and read the results as
-  above, over a reload, in a second tab and with a damaged entry. A browser has no lock on its
-  storage, so of two wins in two tabs within a few milliseconds, one may be lost.
+  above, over a reload, in a second tab and with a damaged entry.
 - That links name the right street, that the page follows its address, and that the result and the
   speech bubbles go when their position does.
 - That a night's street is the same for everybody, and doesn't change. One night is pinned house by
