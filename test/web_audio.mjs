@@ -4,6 +4,36 @@ import { deepEqual, equal } from "node:assert/strict"
 import { test } from "node:test"
 import { open_tab } from "./support/chromium.mjs"
 
+// Runs in the page. It keeps the name of each part of Web Audio that's used, and has the one that's
+// named by `audio.broken` throw.
+function watch_audio() {
+  window.audio = { used: new Set(), broken: null, notes: 0 }
+  const watched = (name, real) => new Proxy(real, {
+    apply: (...call) => use(name, () => Reflect.apply(...call)),
+    construct: (...call) => use(name, () => Reflect.construct(...call)),
+  })
+
+  function use(name, call) {
+    audio.used.add(name)
+    if (name === audio.broken) throw new DOMException(name, "InvalidStateError")
+    if (name === "AudioScheduledSourceNode.start") audio.notes += 1
+    return call()
+  }
+
+  const types = Object.getOwnPropertyNames(window).filter(name => {
+    return /^(Base)?Audio(Context|Node|Param)$/.test(name)
+      || window[name]?.prototype instanceof AudioNode
+  })
+
+  for (const type of types) {
+    const { prototype } = window[type]
+    for (const [name, { value }] of Object.entries(Object.getOwnPropertyDescriptors(prototype))) {
+      if (typeof value === "function") prototype[name] = watched(`${type}.${name}`, value)
+    }
+    window[type] = watched(type, window[type])
+  }
+}
+
 test("if the browser refuses to start sound, the game goes on and its win is kept", async t => {
   const tab = await open_tab(t, "/?street=1", () => {
     window.tries = 0
@@ -22,4 +52,26 @@ test("if the browser refuses to start sound, the game goes on and its win is kep
   await tab.click("Streets")
   equal((await tab.texts("li small"))[0], "Par 2, best 2")
   deepEqual(tab.errors, [])
+})
+
+test("whichever call of Web Audio throws, a shout counts, and the next one is heard", async t => {
+  const sound_run = await open_tab(t, "/?street=1", watch_audio)
+  await sound_run.play("2L")
+  await sound_run.until(() => audio.notes > 0)
+
+  for (const name of await sound_run.run(() => [...audio.used])) {
+    await t.test(name, async t => {
+      const tab = await open_tab(t, "/?street=1", watch_audio)
+      await tab.run(name => audio.broken = name, name)
+      await tab.play("2R")
+      await tab.until(name => audio.used.has(name), name)
+      deepEqual(await tab.score(), ["1", "2", "0/3"])
+
+      await tab.run(() => Object.assign(audio, { broken: null, notes: 0 }))
+      await tab.play("2L")
+      await tab.until(() => audio.notes > 0)
+      deepEqual(await tab.score(), ["2", "2", "0/3"])
+      deepEqual(tab.errors, [])
+    })
+  }
 })
