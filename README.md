@@ -135,8 +135,7 @@ and the solver on generated streets of up to six houses.
 
 Animations, and that Mute stops the sound, were checked by hand. A test counts the notes that a shout
 makes, but nobody has listened to them. Tests read what a screen reader is given, but nobody has
-tried one. If a browser suspends the page's sound it stays off until a reload, and if it has Web
-Audio but refuses to start it, shouts fail until the sound is muted.
+tried one. If a browser suspends the page's sound it stays off until a reload.
 
 ## The code
 
