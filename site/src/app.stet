@@ -10,11 +10,17 @@ import ./saved
 import ./scene/scene { Scene }
 import ./session
 import ./sound
+import ./speaker { Speaker, WebAudio }
 
 const config = site.Config { base: "./" }
 
+with Speaker = WebAudio {}
+
 // Only a win changes the saved results, and only the Mute button saves anything else.
 claim never uses Storage.set except [saved.record_win, sound.toggle]
+
+// Every note goes by way of the one function that knows about Mute.
+claim never uses Speaker.play except [sound.play]
 
 type Popup = directory | help
 

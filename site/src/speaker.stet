@@ -1,0 +1,47 @@
+// The browser's Web Audio. It's behind a port so that a test can hear it, and answer for it.
+import browser
+import ./tune { Note }
+
+pub port Speaker {
+  play(notes: [Note])
+}
+
+// A browser allows sound only after a click or a key press, so this is made for the first note.
+var audio: AudioContext? = none
+
+// The browser may refuse any call. Each has a `catch`, since a panic would undo the player's shout.
+pub data WebAudio {}
+
+pub WebAudio is Speaker {
+  fn play(self, notes: [Note]) {
+    if speaker.audio is none and window.supports("AudioContext") {
+      speaker.audio = AudioContext() catch _ { return }
+    }
+
+    context = speaker.audio else return
+    for note in notes { schedule(context, note) }
+  }
+}
+
+fn schedule(context: AudioContext, note: Note) {
+  start = context.current_time + note.start
+  (wave, brightness): (OscillatorType, F64) = match note.timbre {
+    :voice => (:sawtooth, 1100.0)
+    :ratchet => (:square, 4000.0)
+    :bell => (:triangle, 4000.0)
+  }
+
+  tone = OscillatorNode(context, frequency: note.pitch, type: wave) catch _ { return }
+  filter = BiquadFilterNode(context, frequency: brightness, type: :lowpass) catch _ { return }
+  volume = GainNode(context, gain: 0.0) catch _ { return }
+  volume.gain.set_value_at_time(0.0, start) catch _ { return }
+  volume.gain.linear_ramp_to_value_at_time(note.volume, start + 0.01) catch _ { return }
+  volume.gain.exponential_ramp_to_value_at_time(0.002, start + note.length) catch _ { return }
+  tone.start(start) catch _ { return }
+  tone.stop(start + note.length) catch _ { return }
+
+  // A note is connected last, so one that couldn't be told to stop is never heard.
+  tone.connect(filter) catch _ { return }
+  filter.connect(volume) catch _ { return }
+  volume.connect(context.destination) catch _ { return }
+}
