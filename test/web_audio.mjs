@@ -34,6 +34,33 @@ function watch_audio() {
   }
 }
 
+// Runs in the page. `listen(seconds)` says whether any sound comes out in that much playing time.
+function add_ear() {
+  window.AudioContext = class extends AudioContext {
+    ear = new GainNode(this)
+
+    constructor() {
+      super()
+      this.ear.connect(super.destination)
+      window.context = this
+    }
+
+    get destination() { return this.ear }
+  }
+
+  window.listen = async seconds => {
+    const analyser = context.ear.connect(new AnalyserNode(context, { fftSize: 32768 }))
+    const samples = new Float32Array(analyser.fftSize)
+    const end = context.currentTime + seconds, deadline = Date.now() + 10_000
+    while (context.currentTime < end && Date.now() < deadline) {
+      await new Promise(resolve => setTimeout(resolve, 20))
+      analyser.getFloatTimeDomainData(samples)
+      if (samples.some(sample => sample !== 0)) return true
+    }
+    return false
+  }
+}
+
 test("if the browser refuses to start sound, the game goes on and its win is kept", async t => {
   const tab = await open_tab(t, "/?street=1", () => {
     window.tries = 0
@@ -74,4 +101,15 @@ test("whichever call of Web Audio throws, a shout counts, and the next one is he
       deepEqual(tab.errors, [])
     })
   }
+})
+
+test("once the browser has suspended the sound, the next shout is heard", async t => {
+  const tab = await open_tab(t, "/?street=2", add_ear)
+  await tab.play("2R")
+  equal(await tab.run(() => listen(2)), true)
+  await tab.until(async () => !await listen(0.5))
+  await tab.run(() => context.suspend())
+  await tab.play("2R")
+  deepEqual(await tab.score(), ["2", "2", "3/3"])
+  equal(await tab.run(() => listen(2)), true)
 })
