@@ -66,7 +66,8 @@ Sound:
 
 - Nothing that the sound does can stop or change a game, and a muted page is silent.
 - If the browser refuses to start the sound, or suspends it, the game goes on in silence. Each shout
-  asks for it again, and is heard if the browser agrees. No shout is played late.
+  asks for it again, and is heard if the browser agrees within half a second, and before the next
+  shout. Otherwise it's never played.
 
 ## What's proved
 
@@ -135,7 +136,7 @@ and the solver on generated streets of up to six houses.
 
 Animations, and that Mute stops the sound, were checked by hand. A test counts the notes that a shout
 makes, but nobody has listened to them. Tests read what a screen reader is given, but nobody has
-tried one. If a browser suspends the page's sound it stays off until a reload.
+tried one.
 
 ## The code
 

@@ -61,6 +61,13 @@ function add_ear() {
   }
 }
 
+// Runs in the page, so that a busy machine can't make a shout too late to play. sound.tests has the
+// tests of what's too late.
+function slow_clock() {
+  const now = performance.now.bind(performance)
+  performance.now = () => now() / 20
+}
+
 test("if the browser refuses to start sound, the game goes on and its win is kept", async t => {
   const tab = await open_tab(t, "/?street=1", () => {
     window.tries = 0
@@ -82,13 +89,13 @@ test("if the browser refuses to start sound, the game goes on and its win is kep
 })
 
 test("whichever call of Web Audio throws, a shout counts, and the next one is heard", async t => {
-  const sound_run = await open_tab(t, "/?street=1", watch_audio)
+  const sound_run = await open_tab(t, "/?street=1", watch_audio, slow_clock)
   await sound_run.play("2L")
   await sound_run.until(() => audio.notes > 0)
 
   for (const name of await sound_run.run(() => [...audio.used])) {
     await t.test(name, async t => {
-      const tab = await open_tab(t, "/?street=1", watch_audio)
+      const tab = await open_tab(t, "/?street=1", watch_audio, slow_clock)
       await tab.run(name => audio.broken = name, name)
       await tab.play("2R")
       await tab.until(name => audio.used.has(name), name)
@@ -103,13 +110,15 @@ test("whichever call of Web Audio throws, a shout counts, and the next one is he
   }
 })
 
-test("once the browser has suspended the sound, the next shout is heard", async t => {
-  const tab = await open_tab(t, "/?street=2", add_ear)
-  await tab.play("2R")
-  equal(await tab.run(() => listen(2)), true)
-  await tab.until(async () => !await listen(0.5))
-  await tab.run(() => context.suspend())
-  await tab.play("2R")
-  deepEqual(await tab.score(), ["2", "2", "3/3"])
-  equal(await tab.run(() => listen(2)), true)
+test("once the browser has suspended or closed the sound, the next shout is heard", async t => {
+  for (const stop of ["suspend", "close"]) {
+    const tab = await open_tab(t, "/?street=2", add_ear, slow_clock)
+    await tab.play("2R")
+    equal(await tab.run(() => listen(2)), true)
+    await tab.until(async () => !await listen(0.5))
+    await tab.run(stop => context[stop](), stop)
+    await tab.play("2R")
+    deepEqual(await tab.score(), ["2", "2", "3/3"])
+    equal(await tab.run(() => listen(2)), true)
+  }
 })

@@ -1,4 +1,4 @@
-import test_tabs { open_tab, wait }
+import test_tabs { css, open_tab, wait }
 import ./driving { score }
 import ./shouting { Word }
 
@@ -21,6 +21,12 @@ fn FakeSpeaker.wake(edit self) {
 fn FakeSpeaker.answer(edit self, agrees: Bool) { @agrees = agrees }
 
 FakeSpeaker is Speaker {
+  fn is_running(self) -> Bool { @is_awake }
+
+  fn ask_to_run(edit self) {
+    if @agrees { @wake() }
+  }
+
   fn play(edit self, notes: [Note]) {
     if @is_awake { @heard.push(notes) } else { @held.push(notes) }
   }
@@ -29,6 +35,7 @@ FakeSpeaker is Speaker {
 with test_tabs, Speaker = FakeSpeaker {}
 
 test "a muted page plays no note, even after a reload, until it's unmuted" {
+  if each(false, true) { Speaker.suspend() }
   tab = open_tab("/?street=1")
   tab.click("Mute")
   driving.play(tab, "2L")
@@ -37,13 +44,30 @@ test "a muted page plays no note, even after a reload, until it's unmuted" {
   driving.play(tab, "2L 2L")
   wait(2s)
   expect tab.is_visible("Every screen clear in 2 shouts. It can't be done in fewer.")
-  expect Speaker.heard.is_empty()
+  expect Speaker.heard.is_empty() and Speaker.ask_to_run.calls.is_empty()
 
   tab.click("Unmute")
   tab.click("Play again")
   driving.play(tab, "2L")
   wait(2s)
   expect Speaker.heard.map(notes => notes.size) == [6]
+}
+
+test "if the browser refuses the sound, the game goes on, and each shout asks again" {
+  Speaker.suspend()
+  Speaker.answer(false)
+  tab = open_tab("/?street=1")
+  driving.play(tab, "2L")
+  expect score(tab)[0] == "1"
+  driving.play(tab, "2L")
+  wait(2s)
+  expect tab.count(css(".result .lit")) == 3 and Speaker.ask_to_run.calls.size == 2
+  Speaker.wake()
+  wait(2s)
+  expect Speaker.heard.is_empty()
+  tab.reload()
+  tab.click("Streets")
+  expect tab.texts(css("li small"))[0] == "Par 2, best 2"
 }
 
 // `agrees` is whether the browser would give the sound back at once. One that doesn't may `wake` it

@@ -3,6 +3,10 @@ import browser
 import ./tune { Note }
 
 pub port Speaker {
+  is_running() -> Bool
+  // The browser may agree at once, later or never.
+  ask_to_run()
+  // Notes that are given while it isn't running would be played whenever it next did.
   play(notes: [Note])
 }
 
@@ -13,14 +17,26 @@ var audio: AudioContext? = none
 pub data WebAudio {}
 
 pub WebAudio is Speaker {
-  fn play(self, notes: [Note]) {
-    if speaker.audio is none and window.supports("AudioContext") {
+  fn is_running(self) -> Bool { speaker.audio?.state == :running }
+
+  fn ask_to_run(self) {
+    if speaker.audio?.state is none | some(:closed) and window.supports("AudioContext") {
       speaker.audio = AudioContext() catch _ { return }
     }
 
+    if speaker.audio is some(context) { resume(context) }
+  }
+
+  fn play(self, notes: [Note]) {
     context = speaker.audio else return
     for note in notes { schedule(context, note) }
   }
+}
+
+action resume(context: AudioContext) {
+  restart if running
+
+  await context.resume() catch _ {}
 }
 
 fn schedule(context: AudioContext, note: Note) {

@@ -64,8 +64,8 @@ after(async () => {
   rmSync(profile, { recursive: true, force: true, maxRetries: 10 })
 })
 
-// Opens a tab with nothing saved, until the test ends. `prepare` runs in each page as it starts.
-export async function open_tab(test, address, prepare = () => {}) {
+// Opens a tab with nothing saved, until the test ends. `scripts` run in each page as it starts.
+export async function open_tab(test, address, ...scripts) {
   const { browserContextId } = await send("Target.createBrowserContext")
   const { targetId } = await send("Target.createTarget", { url: "about:blank", browserContextId })
   const { sessionId } = await send("Target.attachToTarget", { targetId, flatten: true })
@@ -124,7 +124,8 @@ export async function open_tab(test, address, prepare = () => {}) {
 
   await send("Page.enable", {}, sessionId)
   await send("Runtime.enable", {}, sessionId)
-  await send("Page.addScriptToEvaluateOnNewDocument", { source: `(${prepare})()` }, sessionId)
+  const source = scripts.map(script => `(${script})();`).join("")
+  await send("Page.addScriptToEvaluateOnNewDocument", { source }, sessionId)
   await tab.visit(address)
   return tab
 }
