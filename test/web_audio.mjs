@@ -122,3 +122,11 @@ test("once the browser has suspended or closed the sound, the next shout is hear
     equal(await tab.run(() => listen(2)), true)
   }
 })
+
+test("Mute cuts off the bells of a win", async t => {
+  const tab = await open_tab(t, "/?street=1", add_ear, slow_clock)
+  await tab.play("2L 2L")
+  equal(await tab.run(() => listen(2)), true)
+  await tab.click("Mute")
+  equal(await tab.run(() => listen(2)), false)
+})
