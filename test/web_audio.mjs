@@ -130,3 +130,34 @@ test("Mute cuts off the bells of a win", async t => {
   await tab.click("Mute")
   equal(await tab.run(() => listen(2)), false)
 })
+
+test("notes that were silenced, in any way, don't come back with the sound", async t => {
+  const ways = {
+    "Mute, and Unmute": async tab => {
+      await tab.click("Mute")
+      await tab.click("Unmute")
+    },
+    "Mute in another tab": async tab => {
+      await tab.run(() => {
+        const frame = document.body.appendChild(document.createElement("iframe"))
+        frame.contentWindow.localStorage.setItem("left-a-bit.sound", "false")
+      })
+      await tab.until(() => document.querySelector("[aria-label=Unmute]") !== null)
+    },
+    "a suspension that the browser ends": tab => tab.run(async () => {
+      const change = new Promise(resolve => context.onstatechange = resolve)
+      await Promise.all([context.suspend(), change])
+      await context.resume()
+    }),
+  }
+
+  for (const [name, silence] of Object.entries(ways)) {
+    await t.test(name, async t => {
+      const tab = await open_tab(t, "/?street=1", add_ear, slow_clock)
+      await tab.play("2L 2L")
+      equal(await tab.run(() => listen(2)), true)
+      await silence(tab)
+      equal(await tab.run(() => listen(2)), false)
+    })
+  }
+})
