@@ -68,6 +68,7 @@ Sound:
 - If the browser refuses to start the sound, or suspends it, the game goes on in silence. Each shout
   asks for it again, and is heard if the browser agrees within half a second, and before the next
   shout. Otherwise it's never played.
+- Mute, in any tab, cuts off a shout that's still sounding, and so does a suspension.
 
 ## What's proved
 

@@ -34,30 +34,36 @@ function watch_audio() {
   }
 }
 
-// Runs in the page. `listen(seconds)` says whether any sound comes out in that much playing time.
+// Runs in the page. `heard` says whether any sound has come out, since the last `stays_silent` began.
 function add_ear() {
+  let analyser
+  function listen_afresh() {
+    analyser = context.destination.connect(new AnalyserNode(context, { fftSize: 32768 }))
+    window.heard = false
+  }
+
   window.AudioContext = class extends AudioContext {
-    ear = new GainNode(this)
+    #ear = new GainNode(this)
 
     constructor() {
       super()
-      this.ear.connect(super.destination)
+      this.#ear.connect(super.destination)
       window.context = this
+      listen_afresh()
     }
 
-    get destination() { return this.ear }
+    get destination() { return this.#ear }
   }
 
-  window.listen = async seconds => {
-    const analyser = context.ear.connect(new AnalyserNode(context, { fftSize: 32768 }))
-    const samples = new Float32Array(analyser.fftSize)
-    const end = context.currentTime + seconds, deadline = Date.now() + 10_000
-    while (context.currentTime < end && Date.now() < deadline) {
-      await new Promise(resolve => setTimeout(resolve, 20))
-      analyser.getFloatTimeDomainData(samples)
-      if (samples.some(sample => sample !== 0)) return true
-    }
-    return false
+  const samples = new Float32Array(32768)
+  setInterval(() => {
+    analyser?.getFloatTimeDomainData(samples)
+    if (samples.some(sample => sample !== 0)) heard = true
+  }, 20)
+
+  window.stays_silent = seconds => {
+    listen_afresh()
+    return new Promise(resolve => setTimeout(() => resolve(!heard), 1000 * seconds))
   }
 }
 
@@ -92,13 +98,17 @@ test("whichever call of Web Audio throws, a shout counts, and the next one is he
   const sound_run = await open_tab(t, "/?street=1", watch_audio, slow_clock)
   await sound_run.play("2L")
   await sound_run.until(() => audio.notes > 0)
+  await sound_run.click("Mute")
 
   for (const name of await sound_run.run(() => [...audio.used])) {
     await t.test(name, async t => {
       const tab = await open_tab(t, "/?street=1", watch_audio, slow_clock)
       await tab.run(name => audio.broken = name, name)
       await tab.play("2R")
-      await tab.until(name => audio.used.has(name), name)
+      await tab.until(name => audio.used.has(name) || audio.notes > 0, name)
+      await tab.click("Mute")
+      await tab.click("Unmute")
+      equal(await tab.run(name => audio.used.has(name), name), true)
       deepEqual(await tab.score(), ["1", "2", "0/3"])
 
       await tab.run(() => Object.assign(audio, { broken: null, notes: 0 }))
@@ -114,21 +124,21 @@ test("once the browser has suspended or closed the sound, the next shout is hear
   for (const stop of ["suspend", "close"]) {
     const tab = await open_tab(t, "/?street=2", add_ear, slow_clock)
     await tab.play("2R")
-    equal(await tab.run(() => listen(2)), true)
-    await tab.until(async () => !await listen(0.5))
+    await tab.until(() => heard)
+    await tab.until(() => stays_silent(1))
     await tab.run(stop => context[stop](), stop)
     await tab.play("2R")
     deepEqual(await tab.score(), ["2", "2", "3/3"])
-    equal(await tab.run(() => listen(2)), true)
+    await tab.until(() => heard)
   }
 })
 
 test("Mute cuts off the bells of a win", async t => {
   const tab = await open_tab(t, "/?street=1", add_ear, slow_clock)
   await tab.play("2L 2L")
-  equal(await tab.run(() => listen(2)), true)
+  await tab.until(() => heard)
   await tab.click("Mute")
-  equal(await tab.run(() => listen(2)), false)
+  equal(await tab.run(() => stays_silent(2)), true)
 })
 
 test("notes that were silenced, in any way, don't come back with the sound", async t => {
@@ -155,9 +165,9 @@ test("notes that were silenced, in any way, don't come back with the sound", asy
     await t.test(name, async t => {
       const tab = await open_tab(t, "/?street=1", add_ear, slow_clock)
       await tab.play("2L 2L")
-      equal(await tab.run(() => listen(2)), true)
+      await tab.until(() => heard)
       await silence(tab)
-      equal(await tab.run(() => listen(2)), false)
+      equal(await tab.run(() => stays_silent(2)), true)
     })
   }
 })

@@ -32,4 +32,5 @@ task fall_silent {
   run while not @is_on
 
   play.stop()
+  Speaker.cut_off()
 }

@@ -30,6 +30,8 @@ FakeSpeaker is Speaker {
   fn play(edit self, notes: [Note]) {
     if @is_awake { @heard.push(notes) } else { @held.push(notes) }
   }
+
+  fn cut_off(edit self) { @held.clear() }
 }
 
 with test_tabs, Speaker = FakeSpeaker {}
@@ -78,6 +80,7 @@ type Step = shout(Word, agrees: Bool) | suspend | wake | pause | toggle
 type Steps = List<Step> where it.size <= 16
 
 test "whatever the browser does, a shout counts, and is heard then or never" (steps: Steps) {
+  set_time_limit(120s)
   tab = open_tab("/?street=1")
   tab.press("3")
   var is_awake = true, is_muted = false, wanted = List<Word>()

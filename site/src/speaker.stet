@@ -8,10 +8,15 @@ pub port Speaker {
   ask_to_run()
   // Notes that are given while it isn't running would be played whenever it next did.
   play(notes: [Note])
+  // Drops every note that hasn't finished.
+  cut_off()
 }
 
 // A browser allows sound only after a click or a key press, so this is made for the first note.
 var audio: AudioContext? = none
+
+// Every note is played through this, so that they can all be cut off at once.
+var output: GainNode? = none
 
 // The browser may refuse any call. Each has a `catch`, since a panic would undo the player's shout.
 pub data WebAudio {}
@@ -21,6 +26,7 @@ pub WebAudio is Speaker {
 
   fn ask_to_run(self) {
     if speaker.audio?.state is none | some(:closed) and window.supports("AudioContext") {
+      drop_output()
       speaker.audio = AudioContext() catch _ { return }
     }
 
@@ -29,7 +35,22 @@ pub WebAudio is Speaker {
 
   fn play(self, notes: [Note]) {
     context = speaker.audio else return
-    for note in notes { schedule(context, note) }
+    if speaker.output is none { speaker.output = new_output(context) }
+    sink = speaker.output else return
+    for note in notes { schedule(context, sink, note) }
+  }
+
+  fn cut_off(self) { drop_output() }
+}
+
+// A browser that suspends the sound holds the rest of a shout, and would play it late.
+task drop_held_notes {
+  restart on @audio
+
+  context = @audio else return
+  loop {
+    _ = await context.next_statechange()
+    if context.state != :running { drop_output() }
   }
 }
 
@@ -39,7 +60,18 @@ action resume(context: AudioContext) {
   await context.resume() catch _ {}
 }
 
-fn schedule(context: AudioContext, note: Note) {
+fn new_output(context: AudioContext) -> GainNode? {
+  node = GainNode(context) catch _ { return none }
+  node.connect(context.destination) catch _ { return none }
+  node
+}
+
+fn drop_output() {
+  node = @output.take() else return
+  node.disconnect() catch _ {}
+}
+
+fn schedule(context: AudioContext, sink: AudioNode, note: Note) {
   start = context.current_time + note.start
   (wave, brightness): (OscillatorType, F64) = match note.timbre {
     :voice => (:sawtooth, 1100.0)
@@ -59,5 +91,5 @@ fn schedule(context: AudioContext, note: Note) {
   // A note is connected last, so one that couldn't be told to stop is never heard.
   tone.connect(filter) catch _ { return }
   filter.connect(volume) catch _ { return }
-  volume.connect(context.destination) catch _ { return }
+  volume.connect(sink) catch _ { return }
 }
