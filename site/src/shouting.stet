@@ -1,10 +1,13 @@
 // Who hears a shout, and which way it makes them turn.
+import json { Json }
 import ./sight { Point, notch_count, notch_toward }
 import ./street { Facing }
 
 pub type Word = left | right
 
 pub data Shout { window: Int, word: Word }
+
+pub Shout is Json
 
 // The notches that a helper turns, clockwise as the player sees it. A helper with his back to the
 // player has the same left, and tips the top of his aerial that way.
