@@ -211,7 +211,7 @@ test "text that can't be read at all is put aside, and not written over" {
   expect tab.stored(:local, "{progress_key}.unread") == `{"best":{"street-2":2,`
 }
 
-test "a win is saved under the street that was won, and nothing else is saved" {
+test "a win is saved under the street that was won, and no other move saves a result" {
   tab = open_tab("/?street=1")
   play(tab, "2L")
   choose(tab, "Contrary Row")

@@ -8,6 +8,7 @@ import ./level { Level }
 import ./plans { starting_aims, wins }
 import ./puzzle { Puzzle }
 import ./shouting { Shout, Word }
+import ./unfinished { game_from }
 
 part proofs/play
 
@@ -40,21 +41,32 @@ pub type Win {
   claim @level == @puzzle.level() and wins(@level.street, starting_aims(@level.street), @shouts)
   claim @shouts.size >= @level.par
 
-pub fn Play.new(puzzle: Puzzle) -> Play {
-  claim result.puzzle == puzzle and result.game.shouts.is_empty()
+// `kept` is the text of the puzzle's saved game, if it has one.
+pub fn Play.new(puzzle: Puzzle, kept: Str? = none) -> Play {
+  claim result.puzzle == puzzle and result.game == game_from(puzzle.level().street, kept)
   claim result.hint is none and result.picked is none
 
   level = puzzle.level()
-  Play { puzzle, game: Game(level.street), level, history: undo.History.new(max_steps: undo_steps) }
+  game = game_from(level.street, kept)
+  var history = undo.History<List<Shout>>.new(max_steps: undo_steps)
+  for count in max(game.shouts.size - undo_steps, 0)..game.shouts.size {
+    history.record(game.shouts[..count])
+  }
+
+  Play { puzzle, level, game, history }
 }
 
 // Going to the puzzle that's already on show keeps its game. Returns whether it was another.
-pub fn Play.go_to(edit self, puzzle: Puzzle) -> Bool {
+pub fn Play.go_to(edit self, puzzle: Puzzle, kept: Str?) -> Bool {
   claim @puzzle == puzzle and result == (old @puzzle != puzzle)
-  claim if result { @game.shouts.is_empty() } else { identical(self, old self) }
+  claim if result {
+    @game == game_from(@level.street, kept) and @hint is none and @picked is none
+  }
+
+  claim if not result { identical(self, old self) }
 
   if puzzle == @puzzle { return false }
-  self = Play(puzzle)
+  self = Play(puzzle, kept)
   true
 }
 
@@ -110,12 +122,16 @@ pub fn Play.redo(edit self) -> Bool {
 }
 
 // This is a step like any other, so Undo brings back a game that was given up by mistake.
-pub fn Play.restart(edit self) {
+// Returns whether there were any shouts to drop.
+pub fn Play.restart(edit self) -> ignorable Bool {
+  claim result == not old @game.shouts.is_empty()
   claim @game.shouts.is_empty() and @game.aims() == starting_aims(@level.street)
 
-  if not @game.shouts.is_empty() { @history.record(@game.shouts) }
+  had_shouts = not @game.shouts.is_empty()
+  if had_shouts { @history.record(@game.shouts) }
   @replay([])
   @picked = none
+  had_shouts
 }
 
 pub fn Play.ask_for_hint(edit self) {

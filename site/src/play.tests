@@ -1,9 +1,10 @@
 import ./levels { levels }
 import ./model
+import ./unfinished { text_of }
 
 type Door = Int where 0 <= it < 3
 type Number = Int where 1 <= it <= 4
-type Step = shout(Door, Word) | undo | redo | restart | follow_hint | go_to(Number)
+type Step = shout(Door, Word) | undo | redo | restart | follow_hint | go_to(Number) | reload
 
 // What the player sees of a game.
 data Sight { notches: List<Int>, shouts: Int }
@@ -12,11 +13,20 @@ fn first_sight(number: Number) -> Sight {
   Sight { notches: levels[number - 1].street.houses.map(house => Int(house.start)), shouts: 0 }
 }
 
-test "Undo, Redo, Restart and a change of street go as a plain list of positions says" (
+// What's left of a line of positions after a break: those since the last Restart, unless it's won.
+fn line_after_break(number: Number, line: [Sight]) -> List<Sight> {
+  good = model.good_notches(levels[number - 1].street)
+  last = line[line.size - 1]
+  is_won = List.filled_by(good.size, house => good[house].has(last.notches[house])).all(it => it)
+  if is_won { [first_sight(number)] } else { line[line.size - 1 - last.shouts..] }
+}
+
+test "Undo, Redo, Restart, a reload and a change of street go as a plain list of positions says" (
   steps: List<Step>,
 ) {
   var number: Number = 1
   var play = Play(:street(number)), line: List<Sight> = [first_sight(number)], at = 0
+  var texts = Map<Int, Text?>(), lines = Map<Int, List<Sight>>()
   for step in steps {
     street = levels[number - 1].street
     var wanted: Shout? = none, next: Sight? = none
@@ -42,8 +52,16 @@ test "Undo, Redo, Restart and a change of street go as a plain list of positions
         if line[at].shouts > 0 { next = first_sight(number) }
       }
       :go_to(other) => {
-        _ = play.go_to(:street(other))
-        if other != number { (number, line, at) = (other, [first_sight(other)], 0) }
+        _ = play.go_to(:street(other), texts.get(other) else none)
+        if other != number {
+          (number, line) = (other, copy lines.get(other) else [first_sight(other)])
+          at = line.size - 1
+        }
+      }
+      :reload => {
+        play = Play(:street(number), text_of(play.game))
+        line = line_after_break(number, line[..at + 1])
+        at = line.size - 1
       }
     }
 
@@ -63,7 +81,21 @@ test "Undo, Redo, Restart and a change of street go as a plain list of positions
     notches = List.filled_by(game.turns.size, house => Int(game.aim(house)))
     expect Sight { notches, shouts: game.shouts.size } == line[at]
     expect play.can_undo() == (at > 0) and play.can_redo() == (at < line.size - 1)
+    texts[number] = text_of(game)
+    lines[number] = line_after_break(number, line[..at + 1])
   }
+}
+
+test "after a break, Undo takes the shouts back one at a time, for 1,000 steps at most" {
+  count = each(999, 1000, 1001, 1200)
+  shouts =
+    List.filled_by(count, i => Shout { window: 1, word: if i % 2 == 0 { :right } else { :left } })
+  var play = Play(:street(1), text_of(Game.replayed(levels[0].street, shouts)))
+  for undone in 1..=min(count, 1000) {
+    expect play.undo() and play.game.shouts == shouts[..count - undone]
+  }
+
+  expect not play.can_undo()
 }
 
 test "Undo leaves an aerial wound as far round as it was, so that its drawing doesn't spin" {

@@ -1,8 +1,9 @@
 // What the browser keeps between visits.
 import storage
-import ./play { Win }
+import ./play { Play, Win }
 import ./progress { Progress }
 import ./puzzle { Puzzle }
+import ./unfinished
 
 live slot = storage.slot("left-a-bit.progress", Progress(), from_text: Progress.read)
 
@@ -11,3 +12,19 @@ pub live progress = @slot.value
 pub fn best(puzzle: Puzzle) -> Size? { @progress.best_of(puzzle) }
 
 pub fn record_win(win: Win) { @slot.change(it => it.record(win)) }
+
+// Each game has a key of its own, so that neither damage nor another tab can reach the others.
+const game_prefix = "left-a-bit.game."
+
+fn game_key(puzzle: Puzzle) -> Text { "{game_prefix}{puzzle.key()}" }
+
+pub fn game_text(puzzle: Puzzle) -> Text? { Storage.get(:local, game_key(puzzle)) }
+
+pub fn keep_game(play: Play) {
+  key = game_key(play.puzzle)
+  is_kept = Storage.set(:local, key, unfinished.text_of(play.game))
+
+  // An earlier position isn't the game that the player left, so it mustn't be there to come back
+  // to.
+  if not is_kept { _ = Storage.set(:local, key, none) }
+}

@@ -9,7 +9,7 @@ import ./shouting { Word }
 import ./sound
 import ./tune
 
-pub var play = Play(puzzle_in_address() else suggestion())
+pub var play = resumed(puzzle_in_address() else suggestion())
 pub live puzzle = @play.puzzle
 pub live level = @play.level
 pub live game = @play.game
@@ -34,6 +34,8 @@ pub fn tonight() -> Puzzle {
 
 fn suggestion() -> Puzzle { saved.progress.first_unwon() else tonight() }
 
+fn resumed(wanted: Puzzle) -> Play { Play(wanted, saved.game_text(wanted)) }
+
 fn puzzle_in_address() -> Puzzle? {
   street = street_named(router.query("street") else "")
   night = night_named(router.query("night") else "")
@@ -45,7 +47,7 @@ task follow_address {
 
   // A suggestion depends on the player, so it goes in the address, for a reload or a friend to get.
   wanted = puzzle_in_address() else return router.replace(suggestion().address())
-  if @play.go_to(wanted) { hush() }
+  if @play.go_to(wanted, saved.game_text(wanted)) { hush() }
 }
 
 // The result waits for the last aerial to turn, and for any extra click that was meant as a shout.
@@ -61,24 +63,30 @@ pub fn pick(window: Int) { @play.pick(window) }
 pub fn shout(word: Word) {
   made = @play.shout(word) else return
   @echo = made
+  saved.keep_game(@play)
   if @play.win() is some(win) { saved.record_win(win) }
   sound.play(tune.notes_for(@play.game, made))
 }
 
 pub fn step_back() {
-  if @play.undo() { hush() }
+  if @play.undo() { finish_step() }
 }
 
 pub fn step_forward() {
-  if @play.redo() { hush() }
+  if @play.redo() { finish_step() }
 }
 
 pub fn start_over() {
-  @play.restart()
-  hush()
+  if @play.restart() { finish_step() }
 }
 
 pub fn ask_for_hint() { @play.ask_for_hint() }
+
+// Only a move saves the game, so a tab that's just looking can't replace another tab's.
+fn finish_step() {
+  saved.keep_game(@play)
+  hush()
+}
 
 // Drops what was said about a position that's gone.
 fn hush() {

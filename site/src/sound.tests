@@ -43,7 +43,7 @@ test "a muted page plays no note, even after a reload, until it's unmuted" {
   driving.play(tab, "2L")
   expect score(tab)[0] == "1"
   tab.reload()
-  driving.play(tab, "2L 2L")
+  driving.play(tab, "2L")
   wait(2s)
   expect tab.is_visible("Every screen clear in 2 shouts. It can't be done in fewer.")
   expect Speaker.heard.is_empty() and Speaker.ask_to_run.calls.is_empty()
