@@ -7,11 +7,12 @@ ol {
   list-style: none;
 }
 
-li { margin: 0 }
+li { display: grid; margin: 0 }
 
 a {
   display: grid;
   grid-template-columns: 1fr auto;
+  align-content: start;
   align-items: center;
   gap: 0.3rem;
   padding: 0.7rem 0.85rem;
@@ -27,5 +28,6 @@ a:hover { background: #2d3478 }
 a[aria-current] { border-color: var(--left) }
 strong { grid-column: 1 / -1; font: bold 0.95rem var(--font-heading) }
 small { color: var(--haze) }
+.shouts-in { grid-column: 1 / -1; color: var(--cream); font-size: 0.875rem; font-style: italic }
 .tonight { margin-top: 0.6rem; background: linear-gradient(100deg, #3a2f7a, #6b3a6f) border-box }
 .tonight small { color: var(--cream) }

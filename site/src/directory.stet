@@ -1,5 +1,6 @@
 // The list of streets, with the stars won on each.
 import icons { Icon }
+import storage
 import ./levels { levels }
 import ./popup { Popup }
 import ./progress { stars_for }
@@ -33,6 +34,7 @@ pub view Directory(on.close) {
               if saved.best(puzzle) is some(best) { ", best {best}" }
             </small>
             <StarRow earned={stars_on(index + 1)}/>
+            <ShoutsIn puzzle={puzzle}/>
           </a>
         </li>
       }
@@ -51,6 +53,21 @@ pub view Directory(on.close) {
           "A new one every night, the same for everybody."
         }
       </small>
+      <ShoutsIn puzzle={@tonight}/>
     </a>
   </Popup>
+}
+
+// The game that a puzzle's link leads to. For the one on show that's this tab's own, whatever
+// another has saved.
+view ShoutsIn(puzzle: Puzzle) {
+  var kept = saved.shouts_kept(puzzle)
+  live other_tabs =
+    storage.watch(saved.game_prefix, on.outside_change: @kept = saved.shouts_kept(puzzle))
+  live on_show = if session.game.is_in_progress() { session.game.shouts.size } else { 0 }
+  live shouts = if puzzle == session.puzzle { @on_show } else { @kept }
+
+  if @shouts > 0 {
+    <span class="shouts-in">"{@shouts.with_noun("shout", "shouts")} in"</span>
+  }
 }

@@ -1,6 +1,6 @@
 import test_tabs { css, open_blank_tab, open_tab, role, wait }
 import time
-import ./driving { advice, angle, choose, houses_with, play, score }
+import ./driving { advice, angle, choose, games_listed, houses_with, play, score }
 import ./levels { levels }
 
 with test_tabs
@@ -61,6 +61,47 @@ test "a screen reader is told a street's par, best and stars" {
   tab.click("Streets")
   name = tab.name_of(css("li:first-child a"))
   for part in ["1. Kick-off Close", "Par 2, best 4", "2 of 3 stars"] { expect name.contains(part) }
+}
+
+test "a game in progress is listed beside its street's best and stars, and a won one isn't" {
+  tab = open_tab("/?street=1")
+  play(tab, "2R 2L 2L 2L")
+  tab.click("Streets")
+  expect games_listed(tab) == []
+  tab.click("Close")
+  tab.press("r")
+  play(tab, "2R")
+  tab.click("Streets")
+  name = tab.name_of(css("li:first-child a"))
+  for part in ["Par 2, best 4", "2 of 3 stars", "1 shout in"] { expect name.contains(part) }
+}
+
+test "tonight's game in progress is listed, and another night's isn't taken for it" {
+  tab = open_tab("/?night=2027-01-08")
+  play(tab, "1L")
+  tab.click("Streets")
+  expect tab.count(css(".shouts-in")) == 0
+  tab.click(css(".tonight"))
+  for _ in 0..2 {
+    tab.click("Hint")
+    tab.click(css(".hinted"))
+  }
+
+  tab.visit("/?street=1")
+  tab.click("Streets")
+  expect tab.texts(css(".tonight .shouts-in")) == ["2 shouts in"] and games_listed(tab) == []
+}
+
+test "the list follows another tab's games, except on the street that this one has open" {
+  (tab, other) = (open_tab("/?street=3"), open_tab("/?street=3"))
+  play(tab, "1R")
+  tab.click("Streets")
+  play(other, "1R 4R")
+  choose(other, "Hearsay Lane")
+  play(other, "1L")
+  expect games_listed(tab) == ["3: 1 shout in", "4: 1 shout in"]
+  other.click("Restart")
+  expect games_listed(tab) == ["3: 1 shout in"]
 }
 
 test "any street can be chosen from the list, and Back returns to the one before" {

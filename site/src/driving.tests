@@ -18,6 +18,13 @@ pub fn choose(tab: BrowserTab, street: Str) {
 // The shouts, the par and the clear screens.
 pub fn score(tab: BrowserTab) -> List<Text> { tab.texts(css(".score dd")) }
 
+// What the open list of streets says of each game in progress, by its street's number.
+pub fn games_listed(tab: BrowserTab) -> List<Text> {
+  List.filled_by(12, index => index + 1).flat_map(number => {
+    tab.texts(css("li:nth-child({number}) .shouts-in")).map(text => "{number}: {text}")
+  })
+}
+
 pub fn advice(tab: BrowserTab) -> Text { tab.texts(css(".advice")).join("") }
 
 // The door numbers of the houses whose drawing has something that matches the selector.

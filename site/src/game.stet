@@ -61,6 +61,8 @@ pub fn Game.is_won(self) -> Bool {
   @pictures().all(is_clear => is_clear)
 }
 
+pub fn Game.is_in_progress(self) -> Bool { not @shouts.is_empty() and not @is_won() }
+
 // A household with a clear picture has shut its window.
 pub fn Game.is_open(self, window: Int) -> Bool {
   claim result == (0 <= window < @turns.size and not @pictures()[window])

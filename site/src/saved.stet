@@ -14,11 +14,17 @@ pub fn best(puzzle: Puzzle) -> Size? { @progress.best_of(puzzle) }
 pub fn record_win(win: Win) { @slot.change(it => it.record(win)) }
 
 // Each game has a key of its own, so that neither damage nor another tab can reach the others.
-const game_prefix = "left-a-bit.game."
+pub const game_prefix = "left-a-bit.game."
 
 fn game_key(puzzle: Puzzle) -> Text { "{game_prefix}{puzzle.key()}" }
 
 pub fn game_text(puzzle: Puzzle) -> Text? { Storage.get(:local, game_key(puzzle)) }
+
+pub fn shouts_kept(puzzle: Puzzle) -> Size {
+  // A night's street takes a search to find.
+  text = game_text(puzzle) else return 0
+  unfinished.game_from(puzzle.level().street, text).shouts.size
+}
 
 pub fn keep_game(play: Play) {
   key = game_key(play.puzzle)

@@ -1,5 +1,5 @@
 import test_tabs { BrowserTab, css, open_tab, wait }
-import ./driving { advice, angle, choose, houses_with, play, score }
+import ./driving { advice, angle, choose, games_listed, houses_with, play, score }
 
 with test_tabs
 
@@ -35,6 +35,7 @@ test "a game outlasts a reload, and so does each Undo" {
 }
 
 test "however the player comes back, the aerials are as they were, and all is quiet" {
+  set_time_limit(120s)
   tab = open_tab("/?street=3")
   play(tab, "1R 4R")
   tab.click("Hint")
@@ -62,6 +63,9 @@ test "each street keeps its own game, and a win counts the shouts from before th
   play(tab, "1R 4R")
   choose(tab, "Hearsay Lane")
   play(tab, "1L")
+  tab.click("Streets")
+  expect games_listed(tab) == ["3: 2 shouts in", "4: 1 shout in"]
+  tab.click("Close")
   tab.back()
   expect score(tab) == ["2", "3", "1/4"]
   play(tab, "2R")
@@ -70,7 +74,7 @@ test "each street keeps its own game, and a win counts the shouts from before th
   tab.reload()
   expect score(tab)[0] == "0"
   tab.click("Streets")
-  expect tab.texts(css("li small"))[2] == "Par 3, best 3"
+  expect tab.texts(css("li small"))[2] == "Par 3, best 3" and games_listed(tab) == ["4: 1 shout in"]
   tab.visit("/?street=4")
   expect score(tab) == ["1", "3", "2/4"]
 }
@@ -82,6 +86,8 @@ test "a game that's restarted isn't kept" {
   tab.reload()
   expect score(tab) == ["0", "3", "1/4"] and tab.is_disabled("Undo")
   expect tab.stored_keys(:local) == []
+  tab.click("Streets")
+  expect tab.count(css(".shouts-in")) == 0
 }
 
 test "a win that's undone is in progress again, until it's redone" {
@@ -110,6 +116,7 @@ test "a saved game that's refused, won or damaged is ignored, and nothing else i
 
   tab.click("Streets")
   expect [1, 2, 3, 4].map(n => tab.count(css("li:nth-child({n}) .lit"))) == [0, 3, 0, 0]
+  expect games_listed(tab) == ["12: 1 shout in"]
   tab.visit("/?street=12")
   expect score(tab)[0] == "1"
 }

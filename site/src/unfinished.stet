@@ -14,7 +14,7 @@ Unfinished is Json { is_saved = true }
 pub fn text_of(game: Game) -> Text? {
   claim (result is none) == (game.shouts.is_empty() or game.is_won())
 
-  if game.shouts.is_empty() or game.is_won() { return none }
+  if not game.is_in_progress() { return none }
   json.encode(Unfinished { shouts: game.shouts })
 }
 
