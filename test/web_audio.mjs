@@ -154,6 +154,11 @@ test("notes that were silenced, in any way, don't come back with the sound", asy
       })
       await tab.until(() => document.querySelector("[aria-label=Unmute]") !== null)
     },
+    "leaving the page, and Back": async tab => {
+      await tab.visit("/?street=2")
+      await tab.run(() => history.back())
+      await tab.until(() => window.context?.state === "running")
+    },
     "a suspension that the browser ends": tab => tab.run(async () => {
       const change = new Promise(resolve => context.onstatechange = resolve)
       await Promise.all([context.suspend(), change])

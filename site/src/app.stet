@@ -34,7 +34,7 @@ view Page() {
   <main class="game dark" on.keydown={keys.press(event)}>
     <Masthead/>
     <Scene
-      key={session.puzzle.key()}
+      key="{session.puzzle.key()} {session.returns}"
       game={session.game}
       shouter={session.shouter}
       echo={session.echo}

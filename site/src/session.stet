@@ -24,6 +24,9 @@ pub var echo: Echo? = none
 
 pub var shows_result = false
 
+// The picture is drawn afresh each time that the browser brings the page back, so nothing moves.
+pub var returns = 0
+
 // What's said and acted out is about the game on show.
 tested claim if @shows_result { @play.game.is_won() }
 tested claim if @echo is some(last) { @play.game.shouts.last() == last.shout }
@@ -48,6 +51,17 @@ task follow_address {
   // A suggestion depends on the player, so it goes in the address, for a reload or a friend to get.
   wanted = puzzle_in_address() else return router.replace(suggestion().address())
   if @play.go_to(wanted, saved.game_text(wanted)) { hush() }
+}
+
+// A browser may keep the whole page for Back, and its game may have moved on in a later one.
+task follow_return {
+  loop {
+    await Window.wait_for(["pagehide"])
+    await Window.wait_for(["pageshow"])
+    @play = resumed(@puzzle)
+    @returns += 1
+    hush()
+  }
 }
 
 // The result waits for the last aerial to turn, and for any extra click that was meant as a shout.

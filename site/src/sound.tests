@@ -72,6 +72,16 @@ test "if the browser refuses the sound, the game goes on, and each shout asks ag
   expect tab.texts(css("li small"))[0] == "Par 2, best 2"
 }
 
+test "coming back to a game plays nothing" {
+  tab = open_tab("/?street=3")
+  driving.play(tab, "1R")
+  driving.choose(tab, "Hearsay Lane")
+  tab.back()
+  tab.reload()
+  wait(2s)
+  expect score(tab)[0] == "1" and Speaker.heard.size == 1
+}
+
 // `agrees` is whether the browser would give the sound back at once. One that doesn't may `wake` it
 // at any time, with a late answer or of its own accord.
 type Step = shout(Word, agrees: Bool) | suspend | wake | pause | toggle

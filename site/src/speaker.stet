@@ -54,6 +54,14 @@ task drop_held_notes {
   }
 }
 
+// So does one that keeps the page for Back, and the page isn't told of that suspension.
+task drop_notes_on_leaving {
+  loop {
+    await Window.wait_for(["pagehide"])
+    drop_output()
+  }
+}
+
 action resume(context: AudioContext) {
   restart if running
 
