@@ -55,12 +55,16 @@ A game in progress:
   aren't kept.
 - A game that's won, or has no shouts, isn't in progress, so its street opens afresh. A win counts
   the shouts from before and after a break.
-- Streets says how many shouts in each game is, tonight's included.
+- Streets says how many shouts in each game is, tonight's included. For the street on show, that's
+  this tab's own game.
 - A saved game that's damaged, has a shout that its street would refuse, or is already won is ignored
   whole, and nothing else is lost. No saved game gives you a star or costs you one.
 - A tab's game never changes because of another tab. If two play the same street, the one that moved
   last is kept.
-- If the browser won't store anything, the game still plays.
+- If the browser won't store anything, the game still plays. After a move that can't be saved, its
+  street opens afresh, and not at an earlier position.
+- If the storage is too full for a win, saved games are dropped until it fits, the oldest night's
+  first.
 
 Sound:
 

@@ -1,7 +1,7 @@
 #!/usr/bin/env node
 // Tries saved games on what only a real browser has: pages that it keeps for Back, and a storage
 // that fills up.
-import { deepEqual } from "node:assert/strict"
+import { deepEqual, equal } from "node:assert/strict"
 import { test } from "node:test"
 import { open_tab } from "./support/chromium.mjs"
 
@@ -19,4 +19,46 @@ test("a page that the browser kept for Back has the game that was left last", as
 
   // A picture that's drawn afresh has no aerial to turn.
   deepEqual(await tab.run(() => first_stage.isConnected), false)
+})
+
+test("saved games that fill the storage make way for a win, as far as it needs", async t => {
+  const tab = await open_tab(t, "/?street=1")
+  const count_games = () => Object.keys(localStorage).filter(key => key.includes(".game.")).length
+  await tab.run(() => {
+    localStorage.setItem("another site's", "x".repeat(1000))
+    for (let size = 1 << 22, year = 2000; size > 0; year += 1) {
+      try {
+        localStorage.setItem(`left-a-bit.game.night-${year}-01-01`, "x".repeat(size))
+      } catch {
+        size >>= 1
+      }
+    }
+  })
+
+  const before = await tab.run(count_games)
+  await tab.play("2L 2L")
+  deepEqual(await tab.texts("[role=alert]:not(:empty)"), [])
+  await tab.visit("/?street=1")
+  await tab.click("Streets")
+  equal((await tab.texts("li small"))[0], "Par 2, best 2")
+  equal(await tab.run(count_games), before - 1)
+  equal(await tab.run(() => localStorage.getItem("another site's").length), 1000)
+})
+
+test("the longest game that the storage can hold comes back, and can be played on", async t => {
+  const tab = await open_tab(t, "/?street=2")
+  await tab.run(() => {
+    const there_and_back = [{ window: 1, word: "right" }, { window: 1, word: "left" }]
+    const shouts = Array(95_000).fill(there_and_back).flat()
+    localStorage.setItem("left-a-bit.game.street-1", JSON.stringify({ shouts }))
+  })
+
+  await tab.click("Streets")
+  deepEqual(await tab.texts(".shouts-in"), ["190,000 shouts in"])
+  await tab.visit("/?street=1")
+  await tab.click("Undo")
+  deepEqual(await tab.score(), ["189999", "2", "0/3"])
+  await tab.play("2L 2L 2L")
+  await tab.until(() => document.querySelectorAll(".result .lit").length === 1)
+  deepEqual(tab.errors, [])
 })

@@ -16,12 +16,17 @@ const config = site.Config { base: "./" }
 
 with Speaker = WebAudio {}
 
-// Only a winning shout changes the saved results, only a move saves a game, and only the Mute button
-// saves anything else.
+// Only a winning shout changes the saved results, only a move saves a game, and only the Mute
+// button saves anything else.
 claim never uses Storage.set except [saved.record_win, saved.keep_game, sound.toggle]
 claim never uses saved.record_win except [session.shout]
-claim never uses saved.keep_game
-  except [session.shout, session.step_back, session.step_forward, session.start_over]
+
+claim never uses saved.keep_game except [
+  session.shout,
+  session.step_back,
+  session.step_forward,
+  session.start_over,
+]
 
 // Every note goes by way of the one function that knows about Mute.
 claim never uses Speaker.play except [sound.play]

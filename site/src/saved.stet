@@ -11,7 +11,19 @@ pub live progress = @slot.value
 
 pub fn best(puzzle: Puzzle) -> Size? { @progress.best_of(puzzle) }
 
-pub fn record_win(win: Win) { @slot.change(it => it.record(win)) }
+// Saved games mustn't cost a star, so if the storage is full they make way for it, one at a time.
+pub fn record_win(win: Win) {
+  @slot.change(it => it.record(win))
+  for key in Storage.keys(:local) {
+    if not @slot.has_failed { return }
+
+    // If even an empty text is refused, making room wouldn't help, so the game is left alone.
+    if key.starts_with(game_prefix) and Storage.set(:local, key, "") {
+      _ = Storage.set(:local, key, none)
+      @slot.change(it => it.record(win))
+    }
+  }
+}
 
 // Each game has a key of its own, so that neither damage nor another tab can reach the others.
 pub const game_prefix = "left-a-bit.game."

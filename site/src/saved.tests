@@ -168,14 +168,15 @@ test "an address that names no street leads to the first one unwon, whatever is 
   expect tab.address() == "/?street=1" and score(tab)[0] == "1"
 }
 
-test "if the browser won't store anything, the game still plays" {
+test "if the browser won't store anything, the game still plays, and no other is lost" {
   tab = open_tab("/?street=1")
+  tab.store(:local, key_of(12), written("2R"))
   tab.set_storage_full(true)
   play(tab, "2R")
   tab.click("Undo")
   play(tab, "2L 2L")
   wait(2s)
-  expect tab.count(css(".result .lit")) == 3
+  expect tab.count(css(".result .lit")) == 3 and tab.stored(:local, key_of(12)) == written("2R")
 }
 
 test "a move that can't be saved doesn't leave an earlier position to come back to" {

@@ -4,10 +4,13 @@ import ./tune { Note }
 
 pub port Speaker {
   is_running() -> Bool
+
   // The browser may agree at once, later or never.
   ask_to_run()
+
   // Notes that are given while it isn't running would be played whenever it next did.
   play(notes: [Note])
+
   // Drops every note that hasn't finished.
   cut_off()
 }
