@@ -8,7 +8,7 @@ import ./level { Level }
 import ./plans { starting_aims, wins }
 import ./puzzle { Puzzle }
 import ./shouting { Shout, Word }
-import ./unfinished { game_from }
+import ./unfinished { game_from, is_opened_from }
 
 part proofs/play
 
@@ -43,7 +43,7 @@ pub type Win {
 
 // `kept` is the text of the puzzle's saved game, if it has one.
 pub fn Play.new(puzzle: Puzzle, kept: Str? = none) -> Play {
-  claim result.puzzle == puzzle and result.game == game_from(puzzle.level().street, kept)
+  claim result.puzzle == puzzle and is_opened_from(result.game, kept)
   claim result.hint is none and result.picked is none
 
   level = puzzle.level()
@@ -60,7 +60,7 @@ pub fn Play.new(puzzle: Puzzle, kept: Str? = none) -> Play {
 pub fn Play.go_to(edit self, puzzle: Puzzle, kept: Str?) -> Bool {
   claim @puzzle == puzzle and result == (old @puzzle != puzzle)
   claim if result {
-    @game == game_from(@level.street, kept) and @hint is none and @picked is none
+    is_opened_from(@game, kept) and @hint is none and @picked is none
   }
 
   claim if not result { identical(self, old self) }

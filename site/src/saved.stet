@@ -5,7 +5,9 @@ import ./progress { Progress }
 import ./puzzle { Puzzle }
 import ./unfinished
 
-live slot = storage.slot("left-a-bit.progress", Progress(), from_text: Progress.read)
+const progress_key = "left-a-bit.progress"
+
+live slot = storage.slot(progress_key, Progress(), from_text: Progress.read)
 
 pub live progress = @slot.value
 
@@ -30,6 +32,12 @@ pub const game_prefix = "left-a-bit.game."
 
 fn game_key(puzzle: Puzzle) -> Text { "{game_prefix}{puzzle.key()}" }
 
+// Saving a game can't replace the results, or another puzzle's game.
+pub proof fn games_are_kept_apart(a: Puzzle, b: Puzzle) {
+  claim game_key(a) != progress_key
+  claim if game_key(a) == game_key(b) { a == b }
+}
+
 pub fn game_text(puzzle: Puzzle) -> Text? { Storage.get(:local, game_key(puzzle)) }
 
 pub fn shouts_kept(puzzle: Puzzle) -> Size {
@@ -39,6 +47,10 @@ pub fn shouts_kept(puzzle: Puzzle) -> Size {
 }
 
 pub fn keep_game(play: Play) {
+  claim before Storage.set(_, key, text) {
+    key == game_key(play.puzzle) and (text is none or text == unfinished.text_of(play.game))
+  }
+
   key = game_key(play.puzzle)
   is_kept = Storage.set(:local, key, unfinished.text_of(play.game))
 
