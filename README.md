@@ -10,9 +10,9 @@ its door number and then ← or →. Undo and hints cost nothing. Your best resu
 in progress are kept in the browser. To share a street, send its address. An address that names no
 street changes to that of the first one you haven't won, or of tonight's once you've won all twelve.
 
-    stet run --watch    # serves it at http://127.0.0.1:8080
-    stet test           # needs Node 22.15 or later, and Chromium
-    stet release        # writes the site to site/dist, which works from any folder
+    stet run --watch       # serves it at http://127.0.0.1:8080
+    stet test --scripts    # needs Node 22.15 or later, and Chromium
+    stet release           # writes the site to site/dist, which works from any folder
 
 It's written in Stet, whose pages are experimental. It has been tried only in Chromium.
 
@@ -57,8 +57,8 @@ A game in progress:
   the shouts from before and after a break.
 - Streets says how many shouts in each game is, tonight's included. For the street on show, that's
   this tab's own game.
-- A saved game that's damaged, has a shout that its street would refuse, or is already won is ignored
-  whole, and nothing else is lost. No saved game gives you a star or costs you one.
+- A saved game that's damaged, has a shout that its street would refuse, or is already won is
+  ignored whole, and nothing else is lost. No saved game gives you a star or costs you one.
 - A tab's game never changes because of another tab. If two play the same street, the one that moved
   last is kept.
 - If the browser won't store anything, the game still plays. After a move that can't be saved, its
@@ -72,7 +72,8 @@ Sound:
 - If the browser refuses to start the sound, or suspends it, the game goes on in silence. Each shout
   asks for it again, and is heard if the browser agrees within half a second, and before the next
   shout. Otherwise it's never played.
-- Mute, in any tab, cuts off a shout that's still sounding, and so does a suspension.
+- Mute, in any tab, cuts off a shout that's still sounding, and so do a suspension and leaving the
+  page.
 
 ## What's proved
 
@@ -105,8 +106,19 @@ These hold for every street and every position.
   has open, and its aerials are where its shouts put them.
 - Undo straight after a shout takes it back, and Redo then makes it again. Undo straight after a
   Restart brings back any shouts that it dropped.
-- Only recording a win, or muting, saves anything. A win can't be recorded unless its shouts really
-  clear its street, and it goes under that street's name, which no other puzzle shares.
+- Only a shout, Undo, Redo, Restart or the Mute button saves anything, and only a shout records a
+  win. A win can't be recorded unless its shouts really clear its street, and it goes under that
+  street's name, which no other puzzle shares.
+
+**Games in progress**
+
+- The text that's written for a game in progress opens with the same shouts and aerials. A game
+  that's won, or has no shouts, has no text, and its street opens afresh.
+- Whatever the text, a street opens either with all the shouts that it lists or with none. It has
+  them just when they can all be made there and don't win, so no saved game opens as a win.
+- A street opens with no window picked and no hint.
+- Saving a game writes only that game's text, or removes it, under a name that neither the results
+  nor another puzzle's game has.
 
 **Results**
 
@@ -122,7 +134,13 @@ mention a night assume that the search for its street ends.
 
 ## What's only tested
 
-- Where a longer run of Undo and Redo goes. It's compared with a plain list of positions.
+- Where a longer run of Undo and Redo goes, and Undo after a break. They're compared with a plain
+  list of positions.
+- That the page saves a game after every move and at no other time, reads the right one however you
+  come back, and lists it in Streets. So are two tabs, and a storage that's full or refuses. A save
+  that has been changed into another playable game can't be told from one that was played.
+- The sound. Page tests answer for the browser, with refusals, suspensions, late answers and Mute in
+  any order. A script has each call of the real Web Audio throw, and measures what comes out.
 - Reading saved results in which a name is repeated.
 - That the page records every win, and that the few lines in saved.stet keep and read the results as
   above, over a reload, in a second tab and with a damaged entry.
@@ -139,13 +157,13 @@ The claims could share a mistake with the code, so model.tests has the game over
 the program's rules. It's compared with lines of sight, shouts, the twelve pars, a month of nights,
 and the solver on generated streets of up to six houses.
 
-Animations, and that Mute stops the sound, were checked by hand. A test counts the notes that a shout
-makes, but nobody has listened to them. Tests read what a screen reader is given, but nobody has
-tried one.
+Animations were checked by hand. A test counts the notes that a shout makes, but nobody has listened
+to them. Tests read what a screen reader is given, but nobody has tried one.
 
 ## The code
 
-It's all in site/src.
+It's all in site/src. The scripts in test/ drive the built site in Chromium, for what a page test
+can't make a browser do.
 
 | Files | What they hold |
 |-|-|
@@ -154,14 +172,16 @@ It's all in site/src.
 | position, solver, hint | The search for the fewest shouts |
 | level, levels, nightly, puzzle | The puzzles |
 | play | The puzzle on show, and what a player can do to it |
+| unfinished | A game in progress, as it's saved |
 | session, saved, keys | The page's state, and what changes it |
 | proofs/ | The longer proofs |
 | app, controls, result, directory, help, popup, stars, wording | The page around the picture |
 | scene/ | The picture |
-| echo, tune, sound | When each part of a shout is shown, and how it sounds |
+| echo, tune, sound, speaker | When each part of a shout is shown, and how it sounds |
 
 A night's street is built from its date and the five-house streets in levels.stet. Changing those
-changes every night, including ones that people have saved or shared, and fails nightly.tests.
+changes every night, including ones that people have saved, begun or shared, and fails
+nightly.tests.
 
 Of Stet's parts, it uses the look, icons, widgets/dialog, widgets/shortcuts and extra/undo. It leaves
 extra/zoomable, because a shout affects the whole street, which has to stay in view, and because its

@@ -34,7 +34,7 @@ function watch_audio() {
   }
 }
 
-// Runs in the page. `heard` says whether any sound has come out, since the last `stays_silent` began.
+// Runs in the page. `heard` says whether any sound has come out since `stays_silent` last began.
 function add_ear() {
   let analyser
   function listen_afresh() {

@@ -54,7 +54,6 @@ pub fn keep_game(play: Play) {
   key = game_key(play.puzzle)
   is_kept = Storage.set(:local, key, unfinished.text_of(play.game))
 
-  // An earlier position isn't the game that the player left, so it mustn't be there to come back
-  // to.
+  // An earlier position isn't the game that the player left, so it mustn't stay.
   if not is_kept { _ = Storage.set(:local, key, none) }
 }

@@ -21,7 +21,7 @@ const server = createServer((request, response) => {
 }).listen(0, "127.0.0.1")
 await once(server, "listening")
 
-// Chromium ends by itself when the pipe closes. It keeps its sandbox unless stet's would go without.
+// Chromium ends by itself when the pipe closes. It has a sandbox whenever stet's own does.
 const profile = mkdtempSync(join(tmpdir(), "left-a-bit-"))
 const chromium = spawn(
   process.env.CHROME_PATH ?? process.env.CHROME ?? "chromium",
