@@ -9,6 +9,7 @@ There are twelve streets, and a new one for every night. Click a house and then 
 its door number and then ← or →. Undo and hints cost nothing. Your best results and your games
 in progress are kept in the browser. To share a street, send its address. An address that names no
 street changes to that of the first one you haven't won, or of tonight's once you've won all twelve.
+You can also build a street of your own, and send its link to a friend.
 
     stet run --watch       # serves it at http://127.0.0.1:8080
     stet test --scripts    # needs Node 22.15 or later, and Chromium
@@ -33,7 +34,10 @@ Where the brief is silent:
 - Nobody can shout from a shut window. Its helper still obeys, so the picture can be lost again, and
   the window then opens.
 - An aerial has eight notches, and points at a transmitter when it's on the notch nearest to that
-  bearing. The dial is drawn with that notch on the true bearing.
+  bearing. The dial is drawn with that notch on the true bearing, unless that would bring two
+  notches within 25 degrees. They're then drawn that far apart.
+- Where two transmitters share a roof's notch, it's green if either is unblocked, and the aerial and
+  the beam are drawn to an unblocked one.
 - A transmitter is blocked if the straight line to it touches a landmark's rectangle.
 - Par is the fewest shouts that win. It earns three stars, up to three more shouts earn two, and any
   other win earns one. A win by hints earns its stars like any other.
@@ -65,6 +69,50 @@ A game in progress:
   street opens afresh, and not at an earlier position.
 - If the storage is too full for a win, saved games are dropped until it fits, the oldest night's
   first.
+
+Building:
+
+- There's one draft, at first a copy of street 1 named "My street". "Build a street", in Streets,
+  opens it. "Change this street" copies the puzzle on show over it, at its start and with its name.
+- Houses are added and removed at the right. A new one faces away, with an ordinary voice and its
+  aerial up. Removing one moves whatever is then past the limits back to the nearest place inside.
+- Transmitters and landmarks are dragged, or moved by their arrow buttons or the arrow keys.
+- Undo and Redo cover this visit's edits, copying included. A drag is one step, and so is a held key
+  or a spell of typing.
+- The draft is saved after each edit, playable or not. A damaged one starts afresh. If another tab
+  changes it, this tab follows and forgets its Undo, which would erase the other's work.
+- The verdict is the first of these that's true: a house can't get a picture (it names the lowest),
+  every screen is clear already, the street can't be cleared, or its par. Only a par allows Play and
+  Copy link. While the par is being worked out, there's no verdict.
+- Building changes no game or result. Coming back from the builder is like coming back from another
+  street. If the browser won't store anything, building and links still work.
+
+The limits allow all twelve streets and every night. They're in the picture's units, in which a
+street is 170 wide for each house and 60 more, and the hillside is 316 from the top.
+
+| What | Limits |
+|-|-|
+| The name | Up to 30 characters (Unicode code points), and no control characters. It's shown as plain text, and a blank one is "My street" |
+| Houses | One to six. An aerial is 392, 404 or 416 from the top. A copied house keeps its height, and a new one has 404 |
+| Transmitters | Crow Moor, Beacon Hill or both. A lamp is at least 60 from each end of the street, and from 70 to 180 from the top, so its mast stands on a hill and its name is in the picture |
+| Landmarks | Up to three, of any kinds, and wholly between the street's ends. Buildings stand on the hillside. A blimp's top is from 60 to 240, which keeps it off the dials |
+
+Pieces may overlap, since three gasholders have to fit behind one house. The narrower landmark is
+drawn in front, and the transmitters' names move apart.
+
+A built street:
+
+- It plays like any other, but never counts toward the 36 stars. Its result offers "Change this
+  street" in place of a next street.
+- Its address holds the whole street and its name, and no par. If that part is cut short, has a
+  character wrong, breaks the limits or gives a street with no par, the page says "That link doesn't
+  hold a playable street", and goes where an address with no street does.
+- Its best and its game go by its houses and sky, whatever its name, and whatever order its
+  landmarks were added in. Any other change makes another puzzle.
+- Streets lists each one on which you've shouted, the latest shout first, with the name and the par
+  that it had then. An entry that's damaged is left out until the next shout there.
+- Forget asks first, and removes that street's entry, best and game. If it's on show, it starts
+  afresh. Another tab that has it open keeps its own game, and lists it again if it saves that.
 
 Sound:
 
