@@ -47,6 +47,13 @@ pub data Street {
 
 pub type Reception = clear(Transmitter) | blocked(Transmitter, Obstacle) | nothing
 
+pub fn Reception.transmitter(self) -> Transmitter? {
+  match self {
+    :clear(transmitter) | :blocked(transmitter, _) => transmitter
+    :nothing => none
+  }
+}
+
 pub fn Street.width(self) -> Int { @houses.size * house_width + 2 * verge }
 
 // The point that a house's aerial turns about.
@@ -69,6 +76,12 @@ pub fn Street.reception(self, house: Int, aim: Notch) -> Reception {
   require 0 <= house < @houses.size
   spec from = @aerial(house)
   claim (result is :clear(_)) == @receives(house, aim)
+
+  // A picture comes from a transmitter that's at this notch, and that nothing blocks.
+  claim if result is :clear(transmitter) {
+    notch_toward(from, transmitter.lamp) == aim
+      and every obstacle in @obstacles { not obstacle.area.blocks(from, transmitter.lamp) }
+  }
 
   // An obstacle that gets the blame really is in the way.
   claim if result is :blocked(transmitter, obstacle) {

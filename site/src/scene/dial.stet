@@ -4,20 +4,34 @@
 // notch onto the transmitter's true bearing, so that an aerial which is said to point at a
 // transmitter is seen to.
 import math { pi }
-import ../sight { Notch, Point, notch_count, notch_toward }
+import ../sight { Notch, Point, notch_count }
 import ../street { Street }
 
 const notch_degrees = 45.0
+
+// Two notches that were any nearer than this would be drawn on top of each other.
+const least_degrees = 25.0
 
 pub type Dial { angles: List<F64> } where angles.size == notch_count
 
 pub fn Dial.new(street: Street, house: Int) -> Dial {
   aerial = street.aerial(house)
   var offsets = Map<Notch, F64>()
-  for transmitter in street.transmitters {
-    notch = notch_toward(aerial, transmitter.lamp)
+  for notch in 0..notch_count {
+    // Of two transmitters at one notch, this is the one that the beam is drawn to.
+    transmitter = street.reception(house, notch).transmitter() else continue
     offset = bearing(aerial, transmitter.lamp) - F64(notch) * notch_degrees
     offsets[notch] = offset - 360.0 * (offset / 360.0).round()
+  }
+
+  for notch in 0..notch_count {
+    next = (notch + 1) % notch_count
+    (some(here), some(there)) = (copy offsets.get(notch), copy offsets.get(next)) else continue
+    lack = least_degrees - (notch_degrees + there - here)
+    if lack > 0.0 {
+      offsets[notch] = here - lack / 2.0
+      offsets[next] = there + lack / 2.0
+    }
   }
 
   // The other notches move by the average, which keeps the gaps nearly even.
