@@ -6,7 +6,7 @@ with test_tabs
 
 test "the street's transmitters and landmarks are drawn" {
   tab = open_tab("/?street=12")
-  expect tab.texts(css(".transmitter text")) == ["Crow Moor", "Beacon Hill"]
+  expect tab.texts(css(".caption")) == ["Crow Moor", "Beacon Hill"]
   expect tab.count(css(".landmark")) == 3
 }
 

@@ -59,3 +59,17 @@ test "the street stays still while the advice changes and the result comes up" {
   wait(2s)
   expect tab.bounding_box(css(".stage")) == before
 }
+
+test "on a phone, street 12's markers and notches are large enough to read, and cover no face" {
+  tab = open_tab("/?street=12")
+  tab.resize(390, 800)
+  tab.click(role(:button, "No. 2"))
+  wait(1s)
+  markers = tab.bounding_boxes(css(".marker circle"))
+  expect markers.size == 6 and markers.all(box => box.width >= 13.5)
+  expect tab.bounding_boxes(css(".notch.good")).all(box => box.width >= 9.0)
+  expect tab.bounding_boxes(css(".notch.bad")).all(box => box.width >= 6.0)
+  for face in tab.bounding_boxes(css(".helper.toward .skin[r='15']")) {
+    expect not markers.any(box => box.overlaps(face))
+  }
+}

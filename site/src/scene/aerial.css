@@ -2,6 +2,7 @@
 .notch { fill: #8089c9 }
 .notch.good { fill: var(--signal); stroke: var(--night); stroke-width: 2 }
 .notch.bad { stroke: var(--blocked); stroke-width: 4; stroke-linecap: round }
+.notch.good, .notch.bad { scale: var(--small-parts) }
 .pole { stroke: #8d93bd; stroke-width: 4 }
 .hub { fill: var(--ink); stroke: var(--cream); stroke-width: 2.5 }
 .tip { fill: var(--cream); stroke-width: 2 }

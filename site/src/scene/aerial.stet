@@ -1,9 +1,7 @@
 // An aerial, the dial that it turns on, and the signal that it's receiving.
-import ./dial { Dial }
+import ./dial { Dial, dial_radius }
 import ../game { Game }
 import ../sight { Area, Point, notch_count }
-
-const dial_radius = 54.0
 
 pub view Aerial(game: Game, house: Int) {
   live dial = Dial(game.street, house)
@@ -16,7 +14,7 @@ pub view Aerial(game: Game, house: Int) {
       <g data-notch={notch} transform={@dial.place(notch, dial_radius)}>
         match game.street.reception(house, notch) {
           :clear(_) => <circle class="good notch" r="8"/>
-          :blocked(_, _) => <path class="bad notch" d="M -5 -5 L 5 5 M -5 5 L 5 -5"/>
+          :blocked(_, _) => <path class="bad notch" d="M -5.5 -5.5 L 5.5 5.5 M -5.5 5.5 L 5.5 -5.5"/>
           :nothing => <circle class="notch" r="3.5"/>
         }
       </g>

@@ -22,12 +22,6 @@
 .lattice { fill: none; stroke: #aab2e6; stroke-width: 2.5; stroke-linejoin: round }
 .lamp { fill: var(--signal) }
 
-.transmitter text {
-  fill: var(--haze);
-  font: italic 16px var(--font-heading);
-  text-anchor: middle;
-}
-
 .wave {
   fill: none;
   stroke: var(--signal);

@@ -127,6 +127,5 @@ pub view Mast(transmitter: Transmitter) {
       d="M -20 {mast_height} L 0 0 L 20 {mast_height} L -15 100 H 15 L -11 72 H 11 L -7 46 H 7 L -4 24 H 4 M -20 {mast_height} L 15 100"
     />
     <circle class="lamp" r="7"/>
-    <text y={mast_height + 24}>{transmitter.name}</text>
   </g>
 }

@@ -7,6 +7,8 @@ import math { pi }
 import ../sight { Notch, Point, notch_count }
 import ../street { Street }
 
+pub const dial_radius = 54.0
+
 const notch_degrees = 45.0
 
 // Two notches that were any nearer than this would be drawn on top of each other.
@@ -50,8 +52,17 @@ pub fn Dial.angle(self, notches: Int) -> F64 {
 
 // An SVG transform from the dial's centre to a notch.
 pub fn Dial.place(self, notches: Int, radius: F64) -> Text {
-  radians = @angle(notches) * pi / 180.0
-  "translate({(radius * radians.sin()).to_fixed(1)} {(-radius * radians.cos()).to_fixed(1)})"
+  translation(offset_at(@angle(notches), radius))
+}
+
+// How far across and down a point is from a dial's centre.
+pub fn offset_at(degrees: F64, radius: F64) -> (F64, F64) {
+  radians = degrees * pi / 180.0
+  (radius * radians.sin(), -radius * radians.cos())
+}
+
+pub fn translation(offset: (F64, F64)) -> Text {
+  "translate({offset.0.to_fixed(1)} {offset.1.to_fixed(1)})"
 }
 
 fn bearing(from: Point, to: Point) -> F64 {

@@ -1,6 +1,12 @@
 .stage {
+  --small-parts: 1;
   position: relative;
   user-select: none;
+}
+
+/* On a phone the picture is small, so its markers and notches grow. markers.stet leaves them room. */
+@media (width < 50rem) or (height < 32rem) {
+  .stage { --small-parts: 1.6 }
 }
 
 .stage > svg {

@@ -2,8 +2,10 @@
 import ./aerial { Aerial, Beam }
 import ./backdrop { Backdrop, Mast }
 import ./building { Bricks, Building }
+import ./captions { Captions }
 import ./fireworks { Fireworks }
 import ./landmarks { Landmark }
+import ./markers { markers_for }
 import ./room { Snow, room_height, room_width, room_x, room_y }
 import ./voices { Bubbles, Forecast }
 import ../echo { Echo }
@@ -34,11 +36,15 @@ pub view Scene(game: Game, shouter: Int?, echo: Echo?, on.pick: Int) {
           </g>
         </g>
       }
+      <Captions street={@street}/>
       <g class="next-shout" key={game.shouts.size}>
         if shouter is some(window) {
           audience = game.audience(window)
+          markers = markers_for(game, window)
           for roof in audience.first..=audience.last {
-            <g class="house-{roof + 1}"><Forecast game={game} window={window} roof={roof}/></g>
+            <g class="house-{roof + 1}">
+              <Forecast game={game} window={window} roof={roof} markers={markers}/>
+            </g>
           }
         }
       </g>

@@ -15,6 +15,8 @@
 .marker circle { fill: var(--color); stroke: var(--night); stroke-width: 2 }
 .marker text { fill: var(--ink); font: 800 16px var(--font-sans); text-anchor: middle }
 
+.marker > * { scale: var(--small-parts) }
+
 .bubble { opacity: 0; animation: shout 1.1s }
 .bubble path { fill: var(--color); stroke: var(--ink); stroke-width: 3; stroke-linejoin: round }
 .bubble text { fill: var(--ink); font: bold 22px var(--font-heading); text-anchor: middle }

@@ -1,14 +1,13 @@
 // Shouts in the picture: where the next one would go, and the last one on its way down the street.
 import ./building { ridge_y }
-import ./dial { Dial }
+import ./dial { translation }
+import ./markers { Marker }
 import ./room { room_width, room_x, room_y }
 import ../echo { Echo, relay_of }
 import ../game { Game }
-import ../shouting { Word, turn_for }
+import ../shouting { Word }
 import ../street { Street, house_width, verge }
 import ../wording { cry }
-
-const marker_radius = 71.0
 
 fn window_x(house: Int) -> Int { verge + house * house_width + room_x + room_width / 2 }
 
@@ -18,10 +17,9 @@ fn feet(street: Street, roof: Int) -> (Int, Int) {
 }
 
 // How a shout from the window would reach this roof, and where each word would turn its aerial.
-pub view Forecast(game: Game, window: Int, roof: Int) {
+pub view Forecast(game: Game, window: Int, roof: Int, markers: [Marker]) {
   live street = game.street
   live centre = @street.aerial(roof)
-  live dial = Dial(@street, roof)
 
   <g class="forecast" aria-hidden="true">
     if relay_of(@street, window, roof) is some(relay) {
@@ -31,9 +29,9 @@ pub view Forecast(game: Game, window: Int, roof: Int) {
       <path class="direct" d="M {window_x(window)} {room_y - 10} Q {x} {room_y - 14} {x} {y + 6}"/>
     }
     <g transform="translate({@centre.x} {@centre.y})">
-      for word in Word.all {
-        notch = game.aim(roof) + turn_for(@street.houses[roof].facing, word)
-        <g class="marker {word.name}" transform={@dial.place(notch, marker_radius)}>
+      for marker in markers if marker.roof == roof key marker.word {
+        word = marker.word
+        <g class="marker {word.name}" transform={translation(marker.offset)}>
           <circle r="12"/>
           <text y="5.5">
             if word == :left { "L" } else { "R" }
