@@ -1,7 +1,7 @@
 // The twelve streets, from the gentlest to the hardest.
 import ./level { Level }
 import ./sight { Area, Coordinate, Point }
-import ./street { House, Landmark, Obstacle, Street, Transmitter }
+import ./street { House, Landmark, Obstacle, Street, Transmitter, terrace_y }
 
 data Design { name: Text, story: Text, par: Int, street: Street }
 
@@ -13,9 +13,6 @@ pub const levels: List<Level> = designs.map(design => {
   if level.par != design.par { panic("{design.name} takes {level.par} shouts") }
   level
 })
-
-// Buildings stand on the hillside behind the roofs, at this height.
-const terrace_y = 316
 
 fn building(landmark: Landmark, left: Coordinate) -> Obstacle {
   obstacle(landmark, left, terrace_y)

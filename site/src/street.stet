@@ -9,6 +9,9 @@ pub const house_width = 170
 // The picture has this much room beside the first house and the last.
 pub const verge = 30
 
+// Buildings stand on the hillside behind the roofs, at this height.
+pub const terrace_y = 316
+
 // Which way a helper faces, as the player sees him.
 pub type Facing = away | toward
 
