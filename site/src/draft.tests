@@ -1,9 +1,6 @@
 import time { Date }
 import ./nightly
-
-fn copy_of(number: Int) -> Draft {
-  Draft.of(levels[number - 1].name, levels[number - 1].street) else panic("it breaks the limits")
-}
+import ./samples { copy_of }
 
 test "the limits allow every street, and every night" {
   set_time_limit(120s)
