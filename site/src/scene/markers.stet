@@ -3,7 +3,7 @@
 import ./dial { Dial, dial_radius, offset_at }
 import ../game { Game }
 import ../shouting { Word, turn_for }
-import ../sight { notch_count }
+import ../sight { Notch, notch_count }
 import ../street { Street }
 
 // These are the radii on a phone, where the style sheets draw them largest.
@@ -15,11 +15,9 @@ const notch_radius = 13.0
 data Place { distance: F64, swing: F64 }
 
 // These go from the best to the worst.
-const places = [0.0, -6.0, 6.0, -12.0, 12.0, -18.0, 18.0].flat_map(swing => {
-  List
-    .filled_by(16, step => Place { distance: 42.0 + 4.0 * F64(step), swing })
-    .sorted_by(place => (place.distance - 72.0).abs())
-})
+const places = [0.0, -6.0, 6.0, -12.0, 12.0, -18.0, 18.0, -24.0, 24.0, -30.0, 30.0]
+  .flat_map(swing => List.filled_by(20, step => Place { distance: 42.0 + 4.0 * F64(step), swing }))
+  .sorted_by(place => (place.distance - 72.0).abs() + 5.0 * place.swing.abs())
 
 // `offset` is from the roof's hub.
 pub data Marker { roof: Int, word: Word, offset: (F64, F64) }
@@ -36,22 +34,29 @@ fn Disc.overlap(self, others: [Disc]) -> F64 { others.sum(other => max(-@gap_to(
 // Both markers of each roof that would hear a shout from the window.
 pub fn markers_for(game: Game, window: Int) -> List<Marker> {
   (street, audience) = (game.street, game.audience(window))
-  var taken = things_to_see(street), markers = List<Marker>()
+  var wanted = List<(Int, Word, Notch)>()
   for roof in audience.first..=audience.last {
-    dial = Dial(street, roof)
     for word in Word.all {
-      angle = dial.angle(game.aim(roof) + turn_for(street.houses[roof].facing, word))
-      offsets = places.map(place => offset_at(angle + place.swing, place.distance))
-
-      // The best place that covers nothing wins, or else the one that covers least.
-      offset = offsets.min_by(it => disc_at(street, roof, it, marker_radius).overlap(taken))
-        else panic("there are no places")
-      taken.push(disc_at(street, roof, offset, marker_radius))
-      markers.push(Marker { roof, word, offset })
+      notch = game.aim(roof) + turn_for(street.houses[roof].facing, word)
+      wanted.push((roof, word, notch.floor_mod(notch_count)))
     }
   }
 
-  markers
+  // A marker for a green or blocked notch has the fewest places open to it, so it chooses first.
+  wanted.sort_by(((roof, _, notch)) => street.reception(roof, notch) is :nothing)
+  var taken = things_to_see(street), markers = List<Marker>()
+  for (roof, word, notch) in wanted {
+    angle = Dial(street, roof).angle(notch)
+    offsets = places.map(place => offset_at(angle + place.swing, place.distance))
+
+    // The best place that covers nothing wins, or else the one that covers least.
+    offset = offsets.min_by(it => disc_at(street, roof, it, marker_radius).overlap(taken))
+      else panic("there are no places")
+    taken.push(disc_at(street, roof, offset, marker_radius))
+    markers.push(Marker { roof, word, offset })
+  }
+
+  markers.sorted_by(marker => Int(marker.word))
 }
 
 fn things_to_see(street: Street) -> List<Disc> {

@@ -1,4 +1,5 @@
 import ../levels { levels }
+import ../samples { Tweak, tweaked }
 import ../sight { Notch }
 
 // The least gap between a marker and a face, a green or blocked notch, or another marker.
@@ -30,5 +31,25 @@ test "on the twelve streets, wherever the aerials are, a marker covers no face, 
 ) {
   var street = copy levels[Int(skyline) % levels.size].street
   for index, edit house in street.houses { house.start = aims[index] }
+  for window in 0..street.houses.size { expect least_gap(Game(street), window) > 0.0 }
+}
+
+test "nor does it on a built street" (tweaks: List<Tweak>, aims: [Notch; 6]) {
+  var street = tweaked(tweaks).street
+  for index, edit house in street.houses { house.start = aims[index] }
+  for window in 0..street.houses.size { expect least_gap(Game(street), window) > 0.0 }
+}
+
+test "nor where two dials are crowded toward each other" {
+  tweaks: List<Tweak> = each(
+    [Tweak.copy_street(3), :add_transmitter, :move(1, 0, 170)],
+    [Tweak.copy_street(8), :move(0, 0, 0), :move(1, 848, 180)],
+  )
+
+  var street = tweaked(tweaks).street
+  if each(false, true) {
+    for edit house in street.houses { house.start = 0 }
+  }
+
   for window in 0..street.houses.size { expect least_gap(Game(street), window) > 0.0 }
 }
