@@ -16,7 +16,7 @@ header {
 h1, h2 { margin: 0; font-family: var(--font-heading) }
 h1 { grid-area: title; color: var(--left); font-size: 1.5rem; rotate: -3deg; justify-self: start }
 h1 span { color: var(--cream) }
-h2 { grid-area: name; font-size: 1.35rem; text-align: center }
+h2 { grid-area: name; font-size: 1.35rem; text-align: center; overflow-wrap: anywhere }
 
 nav { grid-area: menu; display: flex; justify-content: end }
 
@@ -30,6 +30,9 @@ h2 small { color: var(--haze); font: 0.9rem var(--font-sans); white-space: nowra
   text-align: center;
   text-wrap: balance;
 }
+
+.story p { margin: 0 }
+.story .refusal { color: var(--blocked); font-weight: bold }
 
 /* What's in the footer is sized by the footer's width, which may be much less than the window's. */
 footer {

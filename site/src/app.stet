@@ -58,7 +58,7 @@ view Masthead() {
     <h1>"Left " <span>"a Bit"</span></h1>
     <h2>
       if session.puzzle is :street(number) { "{number}. " }
-      {session.level.name}
+      <bdi>{session.level.name}</bdi>
       if session.puzzle is :night(date) { <small>" {locale.date(date)}"</small> }
     </h2>
     <nav>
@@ -76,6 +76,11 @@ view Masthead() {
         <Icon name={icons.circle_question_mark}/>
       </button>
     </nav>
-    <p class="story">{session.level.story}</p>
+    <div class="story">
+      if session.stand_in is not none {
+        <p class="refusal" role="alert">"That link doesn't hold a playable street"</p>
+      }
+      <p>{session.level.story}</p>
+    </div>
   </header>
 }

@@ -1,4 +1,4 @@
-import ./samples { Tweak, copy_of, tweaked }
+import ./samples { Tweak, copy_of, grans_street, tweaked }
 
 // If this fails, links that people have sent, and their results, no longer mean what they did.
 test "a code keeps its meaning" {
@@ -29,7 +29,7 @@ test "the largest draft has a code of under 400 characters" {
 }
 
 test "a code that's cut short anywhere, or has any one character changed, is refused" {
-  code = code_of(tweaked([:set_house(1, :away, :whisper, 3), :rename("<b>Zoë & Co? #1")]))
+  code = code_of(grans_street())
   for at in 0..code.size {
     expect draft_from(code.first_bytes(at)) is none
     for other in "abcdefghijklmnopqrstuvwxyzABCDEFGHIJKLMNOPQRSTUVWXYZ0123456789".bytes {

@@ -57,3 +57,8 @@ pub fn tweaked(tweaks: [Tweak]) -> Draft {
 
   draft
 }
+
+// The ticket's fourth case: the first draft, with Gran at No. 2. Its par is 4.
+pub fn grans_street(name: Str = "<b>Zoë & Co? #1") -> Draft {
+  tweaked([:set_house(1, :away, :whisper, 3), :rename(name)])
+}

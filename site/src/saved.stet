@@ -2,7 +2,7 @@
 import storage
 import ./play { Play, Win }
 import ./progress { Progress }
-import ./puzzle { Puzzle }
+import ./puzzle { Puzzle, is_same_puzzle, keys_differ }
 import ./unfinished
 
 const progress_key = "left-a-bit.progress"
@@ -35,7 +35,9 @@ fn game_key(puzzle: Puzzle) -> Text { "{game_prefix}{puzzle.key()}" }
 // Saving a game can't replace the results, or another puzzle's game.
 pub proof fn games_are_kept_apart(a: Puzzle, b: Puzzle) {
   claim game_key(a) != progress_key
-  claim if game_key(a) == game_key(b) { a == b }
+  claim if game_key(a) == game_key(b) { is_same_puzzle(a, b) }
+
+  keys_differ(a, b)
 }
 
 pub fn game_text(puzzle: Puzzle) -> Text? { Storage.get(:local, game_key(puzzle)) }

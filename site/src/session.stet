@@ -3,13 +3,20 @@ import locale
 import router
 import ./echo { Echo }
 import ./play { Play }
-import ./puzzle { Puzzle, night_named, street_named }
+import ./puzzle { Puzzle, built_named, night_named, street_named }
 import ./saved
 import ./shouting { Word }
 import ./sound
 import ./tune
 
-pub var play = resumed(puzzle_in_address() else suggestion())
+// This is a live value so that a built street is solved just once for each address.
+live puzzle_in_address = if router.query("built") is some(code) {
+  built_named(code)
+} else {
+  street_named(router.query("street") else "") else night_named(router.query("night") else "")
+}
+
+pub var play = resumed(@puzzle_in_address else suggestion())
 pub live puzzle = @play.puzzle
 pub live level = @play.level
 pub live game = @play.game
@@ -23,6 +30,9 @@ pub live shouter = if @picked is some(window) and @game.is_open(window) { window
 pub var echo: Echo? = none
 
 pub var shows_result = false
+
+// The puzzle that's on show in place of a link that was refused.
+pub var stand_in: Puzzle? = none
 
 // The picture is drawn afresh each time that the browser brings the page back, so nothing moves.
 pub var returns = 0
@@ -39,17 +49,17 @@ fn suggestion() -> Puzzle { saved.progress.first_unwon() else tonight() }
 
 fn resumed(wanted: Puzzle) -> Play { Play(wanted, saved.game_text(wanted)) }
 
-fn puzzle_in_address() -> Puzzle? {
-  street = street_named(router.query("street") else "")
-  night = night_named(router.query("night") else "")
-  street else night
-}
-
 task follow_address {
   restart on router.url
 
-  // A suggestion depends on the player, so it goes in the address, for a reload or a friend to get.
-  wanted = puzzle_in_address() else return router.replace(suggestion().address())
+  wanted = @puzzle_in_address else {
+    // A suggestion depends on the player, so it goes in the address, for a reload or a friend.
+    suggested = suggestion()
+    @stand_in = if router.query("built") is none { none } else { suggested }
+    return router.replace(suggested.address())
+  }
+
+  if @stand_in != wanted { @stand_in = none }
   if @play.go_to(wanted, saved.game_text(wanted)) { hush() }
 }
 

@@ -14,7 +14,10 @@ pub view Aerial(game: Game, house: Int) {
       <g data-notch={notch} transform={@dial.place(notch, dial_radius)}>
         match game.street.reception(house, notch) {
           :clear(_) => <circle class="good notch" r="8"/>
-          :blocked(_, _) => <path class="bad notch" d="M -5.5 -5.5 L 5.5 5.5 M -5.5 5.5 L 5.5 -5.5"/>
+          :blocked(_, _) => <path
+            class="bad notch"
+            d="M -5.5 -5.5 L 5.5 5.5 M -5.5 5.5 L 5.5 -5.5"
+          />
           :nothing => <circle class="notch" r="3.5"/>
         }
       </g>

@@ -25,7 +25,10 @@ pub view Scene(game: Game, shouter: Int?, echo: Echo?, on.pick: Int) {
       for transmitter in @street.transmitters key transmitter.name {
         <Mast transmitter={transmitter}/>
       }
-      for obstacle in @street.obstacles key obstacle.landmark { <Landmark obstacle={obstacle}/> }
+      // The narrower landmark goes in front, so that it can't be hidden.
+      for index, obstacle in @street.obstacles.sorted_by(it => -it.landmark.width) key index {
+        <Landmark obstacle={obstacle}/>
+      }
       for index, house in @street.houses key index {
         <g class="house house-{index + 1}" style.--delay="{echo?.delay(@street, index) else 0.0}s">
           <Beam game={game} house={index}/>
