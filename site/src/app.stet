@@ -1,6 +1,7 @@
 import icons { Icon }
 import locale
 import site
+import widgets/dialog
 import ./controls { Controls }
 import ./directory { Directory }
 import ./help { Help }
@@ -16,12 +17,27 @@ const config = site.Config { base: "./" }
 
 with Speaker = WebAudio {}
 
-// Only a winning shout changes the saved results, only a move saves a game, and only the Mute
-// button saves anything else.
-claim never uses Storage.set except [saved.record_win, saved.keep_game, sound.toggle]
+// Only a winning shout or Forget changes the saved results, only a move saves a game or lists its
+// street, and only the Mute button saves anything else.
+claim never uses Storage.set except [
+  saved.record_win,
+  saved.keep_game,
+  saved.list_first,
+  saved.forget,
+  sound.toggle,
+]
+
 claim never uses saved.record_win except [session.shout]
+claim before saved.forget(_) { dialog.confirm returned true }
 
 claim never uses saved.keep_game except [
+  session.shout,
+  session.step_back,
+  session.step_forward,
+  session.start_over,
+]
+
+claim never uses saved.list_first except [
   session.shout,
   session.step_back,
   session.step_forward,
@@ -50,6 +66,7 @@ view Page() {
     </footer>
     if @popup == :directory { <Directory on.close={@popup = none}/> }
     if @popup == :help { <Help on.close={@popup = none}/> }
+    <dialog.ConfirmDialog/>
   </main>
 }
 

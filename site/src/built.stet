@@ -28,4 +28,4 @@ pub fn address_of(draft: Draft) -> Href { "?built={link.code_of(draft)}" }
 
 // The name under which a built street's best and game are saved. It sorts after a night's, so that
 // a full storage still drops the nights' games first.
-pub fn key_of(draft: Draft) -> Text { "player-built-{link.fingerprint(draft)}" }
+pub fn built_key(draft: Draft) -> Text { "player-built-{link.fingerprint(draft)}" }

@@ -1,4 +1,4 @@
-ol {
+ol, ul {
   display: grid;
   grid-template-columns: repeat(auto-fill, minmax(12.5rem, 1fr));
   gap: 0.6rem;
@@ -26,8 +26,14 @@ a {
 
 a:hover { background: #2d3478 }
 a[aria-current] { border-color: var(--left) }
-strong { grid-column: 1 / -1; font: bold 0.95rem var(--font-heading) }
+strong { grid-column: 1 / -1; font: bold 0.95rem var(--font-heading); overflow-wrap: anywhere }
 small { color: var(--haze) }
 .shouts-in { grid-column: 1 / -1; color: var(--cream); font-size: 0.875rem; font-style: italic }
 .tonight { margin-top: 0.6rem; background: linear-gradient(100deg, #3a2f7a, #6b3a6f) border-box }
 .tonight small { color: var(--cream) }
+
+.built { margin-top: 1.25rem; outline: none }
+.built h3 { margin: 0 0 0.6rem; font: bold 1.1rem var(--font-heading) }
+.built p { margin: 0; color: var(--haze) }
+.built li { grid-template-rows: 1fr auto }
+.built li button { justify-self: end; color: var(--haze) }

@@ -1,7 +1,11 @@
 // The list of streets, with the stars won on each.
 import icons { Icon }
 import storage
+import widgets/dialog
+import ./built { address_of, built_key }
+import ./draft { Draft }
 import ./levels { levels }
+import ./listing { Listing }
 import ./popup { Popup }
 import ./progress { stars_for }
 import ./puzzle { Puzzle }
@@ -55,17 +59,88 @@ pub view Directory(on.close) {
       </small>
       <ShoutsIn puzzle={@tonight}/>
     </a>
+    <BuiltStreets on.choose={on.close()}/>
   </Popup>
 }
 
-// The game that a puzzle's link leads to. For the one on show that's this tab's own, whatever
-// another has saved.
+fn listed_games() -> List<(Listing, Size)> {
+  saved.listings().map(listing => (listing, saved.shouts_listed(listing)))
+}
+
+view BuiltStreets(on.choose) {
+  var listed = listed_games()
+  live other_tabs = storage.watch("left-a-bit.", on.outside_change: @listed = listed_games())
+
+  action ask_to_forget(draft: Draft) {
+    skip if running
+
+    is_sure = await dialog.confirm(
+      "Forget “{draft.title()}”?",
+      detail: "Its best and its game go too. Its link will still open it.",
+      accept: "Forget",
+      is_destructive: true,
+    )
+
+    if not is_sure { return }
+    session.forget(draft)
+    @listed = listed_games()
+  }
+
+  <section class="built" aria-label="Built streets" tabindex="-1">
+    <h3>"Built streets"</h3>
+    if @listed.is_empty() {
+      <p>"Once you've shouted on a built street, it's listed here."</p>
+    }
+    <ul>
+      for (listing, kept) in @listed key built_key(listing.draft) {
+        <BuiltStreet
+          listing={listing}
+          kept={kept}
+          on.choose={on.choose()}
+          on.forget={ask_to_forget(listing.draft)}
+        />
+      }
+    </ul>
+  </section>
+}
+
+view BuiltStreet(listing: Listing, kept: Size, on.choose, on.forget) {
+  live best = saved.progress.best_listed(listing)
+  live is_on_show = session.puzzle.key() == built_key(listing.draft)
+
+  <li>
+    <a
+      href={address_of(listing.draft)}
+      aria-current={if @is_on_show { "page" }}
+      on.click={on.choose()}
+    >
+      <strong><bdi>{listing.draft.title()}</bdi></strong>
+      <small>
+        "Par {listing.par}"
+        if @best is some(best) { ", best {best}" }
+      </small>
+      <StarRow earned={if @best is some(best) { stars_for(best, listing.par) } else { 0 }}/>
+      <ShoutCount kept={kept} is_on_show={@is_on_show}/>
+    </a>
+    <button class="ghost small" on.click={on.forget()}>
+      "Forget"<span class="sr-only">" {listing.draft.title()}"</span>
+    </button>
+  </li>
+}
+
 view ShoutsIn(puzzle: Puzzle) {
   var kept = saved.shouts_kept(puzzle)
   live other_tabs =
     storage.watch(saved.game_prefix, on.outside_change: @kept = saved.shouts_kept(puzzle))
+
+  <ShoutCount kept={@kept} is_on_show={puzzle == session.puzzle}/>
+}
+
+// The game that a puzzle's link leads to. For the one on show that's this tab's own, whatever
+// another has saved.
+view ShoutCount(kept: Size, is_on_show: Bool) {
   live on_show = if session.game.is_in_progress() { session.game.shouts.size } else { 0 }
-  live shouts = if puzzle == session.puzzle { @on_show } else { @kept }
+  live shouts = if is_on_show { @on_show } else { kept }
 
   if @shouts > 0 {
     <span class="shouts-in">"{@shouts.with_noun("shout", "shouts")} in"</span>

@@ -21,7 +21,14 @@ pub fn score(tab: BrowserTab) -> List<Text> { tab.texts(css(".score dd")) }
 // What the open list of streets says of each game in progress, by its street's number.
 pub fn games_listed(tab: BrowserTab) -> List<Text> {
   List.filled_by(12, index => index + 1).flat_map(number => {
-    tab.texts(css("li:nth-child({number}) .shouts-in")).map(text => "{number}: {text}")
+    tab.texts(css("ol > li:nth-child({number}) .shouts-in")).map(text => "{number}: {text}")
+  })
+}
+
+// What the open list of streets says of each built one.
+pub fn built_listed(tab: BrowserTab) -> List<Text> {
+  List.filled_by(tab.count(css(".built li")), index => {
+    tab.texts(css(".built li:nth-child({index + 1}) a > :not(.stars)")).join(" | ")
   })
 }
 

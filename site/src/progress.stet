@@ -1,6 +1,9 @@
 // The player's best results, and the stars that they earn.
 import json { Json }
+import ./built { built_key }
+import ./draft { Draft }
 import ./levels { levels }
+import ./listing { Listing }
 import ./play { Play, Win }
 import ./puzzle { Puzzle }
 
@@ -69,8 +72,8 @@ fn salvage(damaged: Damaged) -> Progress {
 }
 
 // Nobody can beat par, so a saved number that does is no result.
-fn Progress.best_given(self, puzzle: Puzzle, par: Size) -> Size? {
-  shouts = try @best.get(puzzle.key())
+fn Progress.best_given(self, key: Str, par: Size) -> Size? {
+  shouts = try @best.get(key)
   if shouts >= par { shouts } else { none }
 }
 
@@ -80,14 +83,19 @@ pub fn Progress.best_of(self, puzzle: Puzzle) -> Size? {
 
   // A night's par takes a search to find.
   if not @best.has(puzzle.key()) { return none }
-  @best_given(puzzle, puzzle.level().par)
+  @best_given(puzzle.key(), puzzle.level().par)
 }
 
 // The same for the puzzle on show, which needs no search.
 pub fn Progress.best_in(self, play: Play) -> Size? {
   claim result == @best_of(play.puzzle)
 
-  @best_given(play.puzzle, play.level.par)
+  @best_given(play.puzzle.key(), play.level.par)
+}
+
+// The same for a built street in Streets, by the par that it's listed with.
+pub fn Progress.best_listed(self, listing: Listing) -> Size? {
+  @best_given(built_key(listing.draft), listing.par)
 }
 
 pub fn Progress.record(edit self, win: Win) {
@@ -103,8 +111,17 @@ pub fn Progress.record(edit self, win: Win) {
       and (now <= fewest or (key == win.puzzle.key() and fewest < win.level.par))
   }
 
-  earlier = @best_given(win.puzzle, win.level.par)
+  earlier = @best_given(win.puzzle.key(), win.level.par)
   @best[win.puzzle.key()] = min(win.shouts.size, earlier else win.shouts.size)
+}
+
+// Only a built street's result can be forgotten.
+pub fn Progress.forget(edit self, draft: Draft) {
+  claim every key: Text {
+    @best.get(key) == if key == built_key(draft) { none } else { (old @best).get(key) }
+  }
+
+  _ = @best.swap_remove(built_key(draft))
 }
 
 // What's saved is read back with every result in it.

@@ -1,6 +1,6 @@
 // Which puzzle is which: how one is named in an address and in what's saved.
 import time { Date }
-import ./built { Built, address_of, key_of }
+import ./built { Built, address_of, built_key }
 import ./level { Level }
 import ./levels { levels }
 import ./link
@@ -22,7 +22,7 @@ pub fn Puzzle.key(self) -> Text {
   match self {
     :street(number) => "street-{number}"
     :night(date) => "night-{date}"
-    :built(built) => key_of(built.draft)
+    :built(built) => built_key(built.draft)
   }
 }
 

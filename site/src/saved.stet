@@ -1,5 +1,8 @@
 // What the browser keeps between visits.
 import storage
+import ./built { Built, built_key }
+import ./draft { Draft }
+import ./listing { Listing, listing_from }
 import ./play { Play, Win }
 import ./progress { Progress }
 import ./puzzle { Puzzle, is_same_puzzle, keys_differ }
@@ -15,22 +18,29 @@ pub fn best(puzzle: Puzzle) -> Size? { @progress.best_of(puzzle) }
 
 // Saved games mustn't cost a star, so if the storage is full they make way for it, one at a time.
 pub fn record_win(win: Win) {
-  @slot.change(it => it.record(win))
+  if write_win(win) { return }
   for key in Storage.keys(:local) {
-    if not @slot.has_failed { return }
-
     // If even an empty text is refused, making room wouldn't help, so the game is left alone.
     if key.starts_with(game_prefix) and Storage.set(:local, key, "") {
       _ = Storage.set(:local, key, none)
-      @slot.change(it => it.record(win))
+      if write_win(win) { return }
     }
   }
+}
+
+// A built street's best is only seen, and can only be forgotten, by way of its entry in Streets.
+fn write_win(win: Win) -> Bool {
+  @slot.change(it => it.record(win))
+  is_entered = if win.puzzle is :built(built) { list_first(built) } else { true }
+  is_entered and not @slot.has_failed
 }
 
 // Each game has a key of its own, so that neither damage nor another tab can reach the others.
 pub const game_prefix = "left-a-bit.game."
 
 fn game_key(puzzle: Puzzle) -> Text { "{game_prefix}{puzzle.key()}" }
+
+fn built_game_key(draft: Draft) -> Text { "{game_prefix}{built_key(draft)}" }
 
 // Saving a game can't replace the results, or another puzzle's game.
 pub proof fn games_are_kept_apart(a: Puzzle, b: Puzzle) {
@@ -48,6 +58,11 @@ pub fn shouts_kept(puzzle: Puzzle) -> Size {
   unfinished.game_from(puzzle.level().street, text).shouts.size
 }
 
+pub fn shouts_listed(listed: Listing) -> Size {
+  text = Storage.get(:local, built_game_key(listed.draft))
+  unfinished.game_from(listed.draft.street, text).shouts.size
+}
+
 pub fn keep_game(play: Play) {
   claim before Storage.set(_, key, text) {
     key == game_key(play.puzzle) and (text is none or text == unfinished.text_of(play.game))
@@ -58,4 +73,37 @@ pub fn keep_game(play: Play) {
 
   // An earlier position isn't the game that the player left, so it mustn't stay.
   if not is_kept { _ = Storage.set(:local, key, none) }
+}
+
+// Each built street's entry in Streets has a key of its own too.
+const listing_prefix = "left-a-bit.listed."
+
+fn listing_key(draft: Draft) -> Text { "{listing_prefix}{built_key(draft)}" }
+
+// The built streets that have been shouted on, the latest first.
+pub fn listings() -> List<Listing> {
+  var found = List<Listing>()
+  for key in Storage.keys(:local) {
+    if not key.starts_with(listing_prefix) { continue }
+    text = Storage.get(:local, key) else continue
+    if listing_from(text) is some(it) and listing_key(it.draft) == key { found.push(it) }
+  }
+
+  found.sorted_by(it => -it.turn)
+}
+
+pub fn is_listed(built: Built) -> Bool { Storage.get(:local, listing_key(built.draft)) is not none }
+
+// Returns false if the browser wouldn't store it.
+pub fn list_first(built: Built) -> ignorable Bool {
+  claim before Storage.set(_, key, _) { key == listing_key(built.draft) }
+
+  turn = (listings().first()?.turn else 0) + 1
+  Storage.set(:local, listing_key(built.draft), listing.text_of(built, turn))
+}
+
+pub fn forget(draft: Draft) {
+  _ = Storage.set(:local, built_game_key(draft), none)
+  _ = Storage.set(:local, listing_key(draft), none)
+  @slot.change(it => it.forget(draft))
 }

@@ -1,6 +1,8 @@
 // The page's state, and the handlers that change it. The rules that it keeps are in play.stet.
 import locale
 import router
+import ./built { built_key }
+import ./draft { Draft }
 import ./echo { Echo }
 import ./play { Play }
 import ./puzzle { Puzzle, built_named, night_named, street_named }
@@ -34,7 +36,7 @@ pub var shows_result = false
 // The puzzle that's on show in place of a link that was refused.
 pub var stand_in: Puzzle? = none
 
-// The picture is drawn afresh each time that the browser brings the page back, so nothing moves.
+// The picture is drawn afresh each time that a game is reopened, so nothing moves.
 pub var returns = 0
 
 // What's said and acted out is about the game on show.
@@ -68,9 +70,7 @@ task follow_return {
   loop {
     await Window.wait_for(["pagehide"])
     await Window.wait_for(["pageshow"])
-    @play = resumed(@puzzle)
-    @returns += 1
-    hush()
+    reopen(@puzzle)
   }
 }
 
@@ -87,6 +87,7 @@ pub fn pick(window: Int) { @play.pick(window) }
 pub fn shout(word: Word) {
   made = @play.shout(word) else return
   @echo = made
+  if @play.puzzle is :built(built) { saved.list_first(built) }
   saved.keep_game(@play)
   if @play.win() is some(win) { saved.record_win(win) }
   sound.play(tune.notes_for(@play.game, made))
@@ -106,8 +107,25 @@ pub fn start_over() {
 
 pub fn ask_for_hint() { @play.ask_for_hint() }
 
+pub fn forget(draft: Draft) {
+  saved.forget(draft)
+  if @puzzle.key() == built_key(draft) { reopen(@puzzle) }
+}
+
+// Drops the game that's on show for the saved one, even if they're of the same puzzle.
+fn reopen(wanted: Puzzle) {
+  @play = resumed(wanted)
+  @returns += 1
+  hush()
+}
+
 // Only a move saves the game, so a tab that's just looking can't replace another tab's.
 fn finish_step() {
+  // If another tab has forgotten this street, its game mustn't be saved where nobody can see it.
+  if @puzzle is :built(built) and @game.is_in_progress() and not saved.is_listed(built) {
+    saved.list_first(built)
+  }
+
   saved.keep_game(@play)
   hush()
 }
