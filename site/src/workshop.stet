@@ -1,0 +1,47 @@
+// The draft, with this visit's Undo and Redo.
+import extra/undo
+import ./draft { Draft, Edit }
+
+pub type Workshop {
+  pub readonly draft: Draft,
+  history: undo.History<Draft>,
+  // The draft as it was before the step that's still going on, such as a drag.
+  before_step: Draft? = none,
+}
+
+pub fn Workshop.new(take draft: Draft) -> Workshop {
+  Workshop { draft, history: undo.History<Draft>.new(max_steps: Size.max_items()) }
+}
+
+// Makes an edit that's a step by itself.
+pub fn Workshop.make(edit self, change: Edit) {
+  @finish_step()
+  @add_to_step(change)
+  @finish_step()
+}
+
+pub fn Workshop.add_to_step(edit self, change: Edit) {
+  if @before_step is none { @before_step = @draft }
+  @draft.apply(change)
+}
+
+// A step that ends where it began is nothing to undo.
+pub fn Workshop.finish_step(edit self) {
+  if @before_step.take() is some(before) and before != @draft { @history.record(before) }
+}
+
+fn Workshop.is_mid_step(self) -> Bool { @before_step is some(before) and before != @draft }
+
+pub fn Workshop.can_undo(self) -> Bool { @is_mid_step() or @history.can_undo() }
+
+pub fn Workshop.can_redo(self) -> Bool { not @is_mid_step() and @history.can_redo() }
+
+pub fn Workshop.undo(edit self) {
+  @finish_step()
+  @history.undo(edit @draft)
+}
+
+pub fn Workshop.redo(edit self) {
+  @finish_step()
+  @history.redo(edit @draft)
+}
