@@ -16,7 +16,9 @@ header {
 h1, h2 { margin: 0; font-family: var(--font-heading) }
 h1 { grid-area: title; color: var(--left); font-size: 1.5rem; rotate: -3deg; justify-self: start }
 h1 span { color: var(--cream) }
-h2 { grid-area: name; font-size: 1.35rem; text-align: center; overflow-wrap: anywhere }
+.name { grid-area: name; display: flex; flex-wrap: wrap; align-items: center; justify-content: center; gap: 0 0.5rem }
+.change { color: var(--haze) }
+h2 { font-size: 1.35rem; text-align: center; overflow-wrap: anywhere }
 
 nav { grid-area: menu; display: flex; justify-content: end }
 
@@ -89,4 +91,17 @@ footer {
     padding: 0.2rem 0.6rem 0.7rem;
     font-size: 0.85rem;
   }
+}
+
+/* Where a second line would squeeze the picture, the pencil stands for its words. */
+@media (height < 40rem) {
+  .name { flex-wrap: nowrap }
+  .change span { position: absolute; width: 1px; height: 1px; overflow: hidden; clip-path: inset(50%) }
+}
+
+.game.building { grid-template: auto minmax(0, 1fr) / minmax(0, 1fr) }
+.building header { grid-area: auto; padding-bottom: 0.3rem }
+
+@media (orientation: landscape) {
+  .building header { grid-template: "title name menu" auto / auto 1fr auto; align-items: center }
 }

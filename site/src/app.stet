@@ -2,8 +2,10 @@ import icons { Icon }
 import locale
 import site
 import widgets/dialog
+import ./builder/builder { Builder }
 import ./controls { Controls }
 import ./directory { Directory }
+import ./drafting
 import ./help { Help }
 import ./keys
 import ./result { Result }
@@ -18,12 +20,13 @@ const config = site.Config { base: "./" }
 with Speaker = WebAudio {}
 
 // Only a winning shout or Forget changes the saved results, only a move saves a game or lists its
-// street, and only the Mute button saves anything else.
+// street, and only the builder's draft and the Mute button save anything else.
 claim never uses Storage.set except [
   saved.record_win,
   saved.keep_game,
   saved.list_first,
   saved.forget,
+  drafting.keep_draft,
   sound.toggle,
 ]
 
@@ -52,32 +55,38 @@ type Popup = directory | help
 var popup: Popup? = none
 
 view Page() {
-  <main class="game dark" on.keydown={keys.press(event)}>
+  <main
+    class="game dark"
+    class.building={session.is_building}
+    on.keydown={if session.is_building { drafting.press(event) } else { keys.press(event) }}
+  >
     <Masthead/>
-    <Scene
-      key="{session.puzzle.key()} {session.returns}"
-      game={session.game}
-      shouter={session.shouter}
-      echo={session.echo}
-      on.pick={session.pick(value)}
-    />
-    <footer>
-      if session.shows_result { <Result on.browse={@popup = :directory}/> } else { <Controls/> }
-    </footer>
+    if session.is_building { <Builder/> } else { <Playing/> }
     if @popup == :directory { <Directory on.close={@popup = none}/> }
     if @popup == :help { <Help on.close={@popup = none}/> }
     <dialog.ConfirmDialog/>
   </main>
 }
 
+view Playing() {
+  <Scene
+    key="{session.puzzle.key()} {session.returns}"
+    game={session.game}
+    shouter={session.shouter}
+    echo={session.echo}
+    on.pick={session.pick(value)}
+  />
+  <footer>
+    if session.shows_result { <Result on.browse={@popup = :directory}/> } else { <Controls/> }
+  </footer>
+}
+
 view Masthead() {
   <header>
     <h1>"Left " <span>"a Bit"</span></h1>
-    <h2>
-      if session.puzzle is :street(number) { "{number}. " }
-      <bdi>{session.level.name}</bdi>
-      if session.puzzle is :night(date) { <small>" {locale.date(date)}"</small> }
-    </h2>
+    <div class="name">
+      if session.is_building { <h2><bdi>{drafting.draft.title()}</bdi></h2> } else { <PuzzleName/> }
+    </div>
     <nav>
       <button class="ghost" on.click={@popup = :directory}>
         <Icon name={icons.signpost}/>"Streets"
@@ -93,11 +102,24 @@ view Masthead() {
         <Icon name={icons.circle_question_mark}/>
       </button>
     </nav>
-    <div class="story">
-      if session.stand_in is not none {
-        <p class="refusal" role="alert">"That link doesn't hold a playable street"</p>
-      }
-      <p>{session.level.story}</p>
-    </div>
+    if not session.is_building {
+      <div class="story">
+        if session.stand_in is not none {
+          <p class="refusal" role="alert">"That link doesn't hold a playable street"</p>
+        }
+        <p>{session.level.story}</p>
+      </div>
+    }
   </header>
+}
+
+view PuzzleName() {
+  <h2>
+    if session.puzzle is :street(number) { "{number}. " }
+    <bdi>{session.level.name}</bdi>
+    if session.puzzle is :night(date) { <small>" {locale.date(date)}"</small> }
+  </h2>
+  <button class="ghost small change" on.click={drafting.change_street(session.level)}>
+    <Icon name={icons.pencil}/><span>"Change this street"</span>
+  </button>
 }

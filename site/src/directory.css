@@ -33,7 +33,10 @@ small { color: var(--haze) }
 .tonight small { color: var(--cream) }
 
 .built { margin-top: 1.25rem; outline: none }
-.built h3 { margin: 0 0 0.6rem; font: bold 1.1rem var(--font-heading) }
+.built header { display: flex; flex-wrap: wrap; align-items: center; justify-content: space-between; gap: 0.4rem; margin-bottom: 0.6rem }
+.build { display: flex; gap: 0.5rem; padding-block: 0.45rem; background: var(--signal); color: var(--ink); font-weight: bold }
+.build:hover { background: var(--signal); filter: brightness(1.08) }
+.built h3 { margin: 0; font: bold 1.1rem var(--font-heading) }
 .built p { margin: 0; color: var(--haze) }
 .built li { grid-template-rows: 1fr auto }
 .built li button { justify-self: end; color: var(--haze) }

@@ -4,6 +4,7 @@ import storage
 import widgets/dialog
 import ./built { address_of, built_key }
 import ./draft { Draft }
+import ./drafting
 import ./levels { levels }
 import ./listing { Listing }
 import ./popup { Popup }
@@ -29,7 +30,7 @@ pub view Directory(on.close) {
         <li>
           <a
             href={puzzle.address()}
-            aria-current={if puzzle == session.puzzle { "page" }}
+            aria-current={if session.is_on_show(puzzle.key()) { "page" }}
             on.click={on.close()}
           >
             <strong>"{index + 1}. {level.name}"</strong>
@@ -46,7 +47,7 @@ pub view Directory(on.close) {
     <a
       class="tonight"
       href={@tonight.address()}
-      aria-current={if @tonight == session.puzzle { "page" }}
+      aria-current={if session.is_on_show(@tonight.key()) { "page" }}
       on.click={on.close()}
     >
       <strong><Icon name={icons.moon}/>" Tonight's street"</strong>
@@ -87,7 +88,12 @@ view BuiltStreets(on.choose) {
   }
 
   <section class="built" aria-label="Built streets" tabindex="-1">
-    <h3>"Built streets"</h3>
+    <header>
+      <h3>"Built streets"</h3>
+      <a class="build" href={drafting.address} on.click={on.choose()}>
+        <Icon name={icons.hammer}/>"Build a street"
+      </a>
+    </header>
     if @listed.is_empty() {
       <p>"Once you've shouted on a built street, it's listed here."</p>
     }
@@ -106,7 +112,7 @@ view BuiltStreets(on.choose) {
 
 view BuiltStreet(listing: Listing, kept: Size, on.choose, on.forget) {
   live best = saved.progress.best_listed(listing)
-  live is_on_show = session.puzzle.key() == built_key(listing.draft)
+  live is_on_show = session.is_on_show(built_key(listing.draft))
 
   <li>
     <a
@@ -133,7 +139,7 @@ view ShoutsIn(puzzle: Puzzle) {
   live other_tabs =
     storage.watch(saved.game_prefix, on.outside_change: @kept = saved.shouts_kept(puzzle))
 
-  <ShoutCount kept={@kept} is_on_show={puzzle == session.puzzle}/>
+  <ShoutCount kept={@kept} is_on_show={session.is_on_show(puzzle.key())}/>
 }
 
 // The game that a puzzle's link leads to. For the one on show that's this tab's own, whatever

@@ -1,5 +1,5 @@
 // Steps and questions that the page tests share.
-import test_tabs { BrowserTab, css, role }
+import test_tabs { BrowserTab, becomes_true, css, role }
 
 // Makes shouts that are written as in "2L 3R": a door number, and then left or right.
 pub fn play(tab: BrowserTab, shouts: Str) {
@@ -30,6 +30,20 @@ pub fn built_listed(tab: BrowserTab) -> List<Text> {
   List.filled_by(tab.count(css(".built li")), index => {
     tab.texts(css(".built li:nth-child({index + 1}) a > :not(.stars)")).join(" | ")
   })
+}
+
+pub fn open_builder(tab: BrowserTab) { choose(tab, "Build a street") }
+
+// Changes one of a house's settings in the builder.
+pub fn set_house(tab: BrowserTab, number: Int, setting: Str, choice: Str) {
+  tab.click(role(:tab, "No. {number}"))
+  tab.type(setting, choice)
+}
+
+// The builder's verdict, once it has been worked out.
+pub fn verdict(tab: BrowserTab) -> Text {
+  expect becomes_true(5s, () => not tab.is_visible("Working out the par…"))
+  tab.texts(css(".verdict")).join("")
 }
 
 pub fn advice(tab: BrowserTab) -> Text { tab.texts(css(".advice")).join("") }

@@ -1,5 +1,6 @@
 // What takes the place of the controls once every screen is clear.
 import icons { Icon }
+import ./drafting
 import ./progress { Stars, stars_for }
 import ./saved
 import ./session
@@ -34,6 +35,10 @@ pub view Result(on.browse) {
           if next is :night(_) { "The night before" } else { "Next street" }
           <Icon name={icons.arrow_right}/>
         </a>
+      } else if session.puzzle is :built(_) {
+        <button class="onward" autofocus on.click={drafting.change_street(session.level)}>
+          "Change this street"
+        </button>
       } else {
         <button class="onward" autofocus on.click={on.browse()}>"See your stars"</button>
       }

@@ -33,6 +33,9 @@ pub var echo: Echo? = none
 
 pub var shows_result = false
 
+// The builder hides the puzzle, and leaves it as it is.
+pub var is_building = asks_for_builder()
+
 // The puzzle that's on show in place of a link that was refused.
 pub var stand_in: Puzzle? = none
 
@@ -51,8 +54,15 @@ fn suggestion() -> Puzzle { saved.progress.first_unwon() else tonight() }
 
 fn resumed(wanted: Puzzle) -> Play { Play(wanted, saved.game_text(wanted)) }
 
+fn asks_for_builder() -> Bool { router.query("builder") is not none }
+
 task follow_address {
   restart on router.url
+
+  if asks_for_builder() {
+    (@is_building, @stand_in) = (true, none)
+    return
+  }
 
   wanted = @puzzle_in_address else {
     // A suggestion depends on the player, so it goes in the address, for a reload or a friend.
@@ -62,7 +72,12 @@ task follow_address {
   }
 
   if @stand_in != wanted { @stand_in = none }
-  if @play.go_to(wanted, saved.game_text(wanted)) { hush() }
+  if @is_building {
+    @is_building = false
+    reopen(wanted)
+  } else if @play.go_to(wanted, saved.game_text(wanted)) {
+    hush()
+  }
 }
 
 // A browser may keep the whole page for Back, and its game may have moved on in a later one.
@@ -81,6 +96,8 @@ task reveal_result {
   await sleep(1.2s)
   @shows_result = true
 }
+
+pub fn is_on_show(key: Str) -> Bool { not @is_building and @puzzle.key() == key }
 
 pub fn pick(window: Int) { @play.pick(window) }
 
@@ -109,7 +126,7 @@ pub fn ask_for_hint() { @play.ask_for_hint() }
 
 pub fn forget(draft: Draft) {
   saved.forget(draft)
-  if @puzzle.key() == built_key(draft) { reopen(@puzzle) }
+  if is_on_show(built_key(draft)) { reopen(@puzzle) }
 }
 
 // Drops the game that's on show for the saved one, even if they're of the same puzzle.

@@ -4,13 +4,14 @@ import ./shouting { Word }
 import ./sight { Notch, notch_count }
 import ./hint { Hint }
 import ./street { Voice }
+import ./verdict { Verdict }
 
 pub table cry(word: Word) -> Str {
   :left  => "Left a bit!"
   :right => "Right a bit!"
 }
 
-table direction(notch: Notch) -> Str {
+pub table direction(notch: Notch) -> Str {
   0    => "up"
   1    => "up and right"
   2    => "right"
@@ -51,6 +52,15 @@ pub fn hint_text(hint: Hint) -> Text {
     :next(shout, shouts_left) => "Try “{cry(shout.word)}” from No. {shout.window + 1}. "
       + "You can finish in {shouts_left.with_noun("shout", "shouts")}."
     :dead_end => "There's no way to clear the street from here. Undo, or restart."
+  }
+}
+
+pub fn verdict_text(verdict: Verdict) -> Text {
+  match verdict {
+    :no_picture(house) => "No. {house + 1} can't get a picture"
+    :already_clear => "Every screen is clear already"
+    :unclearable => "This street can't be cleared"
+    :par(shouts) => "Par {shouts}"
   }
 }
 

@@ -49,3 +49,7 @@
 @keyframes cheer {
   to { translate: 0 -13px }
 }
+
+/* The builder shows each edit at once. */
+.preview :global(*) { transition: none !important }
+.preview :global(.beam) { animation: none !important }

@@ -10,36 +10,17 @@ import ./room { Snow, room_height, room_width, room_x, room_y }
 import ./voices { Bubbles, Forecast }
 import ../echo { Echo }
 import ../game { Game }
-import ../street { house_width, verge }
+import ../street { Street, house_width, verge }
 import ../wording
 
-pub view Scene(game: Game, shouter: Int?, echo: Echo?, on.pick: Int) {
-  live street = game.street
-  live pictures = game.pictures()
+const picture_height = 740
 
+pub view Scene(game: Game, shouter: Int?, echo: Echo?, on.pick: Int) {
   <div class="stage" class.won={game.is_won()}>
-    <svg viewBox="0 30 {@street.width()} 740" preserveAspectRatio="xMidYMax meet">
-      <defs><Bricks/><Snow/></defs>
-      <Backdrop street={@street}/>
-      if game.is_won() { <Fireworks street_width={@street.width()}/> }
-      for transmitter in @street.transmitters key transmitter.name {
-        <Mast transmitter={transmitter}/>
+    <Picture game={game} echo={echo} has_fireworks={game.is_won()}>
+      view front(house) {
+        <WindowButton game={game} house={house} shouter={shouter} on.pick={on.pick(house)}/>
       }
-      // The narrower landmark goes in front, so that it can't be hidden.
-      for index, obstacle in @street.obstacles.sorted_by(it => -it.landmark.width) key index {
-        <Landmark obstacle={obstacle}/>
-      }
-      for index, house in @street.houses key index {
-        <g class="house house-{index + 1}" style.--delay="{echo?.delay(@street, index) else 0.0}s">
-          <Beam game={game} house={index}/>
-          <Aerial game={game} house={index}/>
-          <g transform="translate({verge + index * house_width} 0)">
-            <Building house={house} number={index + 1} is_clear={@pictures[index]}/>
-            <WindowButton game={game} house={index} shouter={shouter} on.pick={on.pick(index)}/>
-          </g>
-        </g>
-      }
-      <Captions street={@street}/>
       <g class="next-shout" key={game.shouts.size}>
         if shouter is some(window) {
           audience = game.audience(window)
@@ -52,10 +33,51 @@ pub view Scene(game: Game, shouter: Int?, echo: Echo?, on.pick: Int) {
         }
       </g>
       if echo is some(last) {
-        <Bubbles key={game.shouts.size} street={@street} echo={last}/>
+        <Bubbles key={game.shouts.size} street={game.street} echo={last}/>
       }
-    </svg>
+    </Picture>
   </div>
+}
+
+// A street at its start, as it's being built. The children are drawn over it.
+pub view Preview(street: Street, children: view()) {
+  <div class="stage preview">
+    <Picture game={Game(street)} echo={none} has_fireworks={false}>
+      view front(_) {}
+      children()
+    </Picture>
+  </div>
+}
+
+// `front` is drawn on each house, from its left wall.
+view Picture(game: Game, echo: Echo?, has_fireworks: Bool, front: view(Int), children: view()) {
+  live street = game.street
+  live pictures = game.pictures()
+
+  <svg viewBox="0 30 {@street.width()} {picture_height}" preserveAspectRatio="xMidYMax meet">
+    <defs><Bricks/><Snow/></defs>
+    <Backdrop street={@street}/>
+    if has_fireworks { <Fireworks street_width={@street.width()}/> }
+    for transmitter in @street.transmitters key transmitter.name {
+      <Mast transmitter={transmitter}/>
+    }
+    // The narrower landmark goes in front, so that it can't be hidden.
+    for index, obstacle in @street.obstacles.sorted_by(it => -it.landmark.width) key index {
+      <Landmark obstacle={obstacle}/>
+    }
+    for index, house in @street.houses key index {
+      <g class="house house-{index + 1}" style.--delay="{echo?.delay(@street, index) else 0.0}s">
+        <Beam game={game} house={index}/>
+        <Aerial game={game} house={index}/>
+        <g transform="translate({verge + index * house_width} 0)">
+          <Building house={house} number={index + 1} is_clear={@pictures[index]}/>
+          front(index)
+        </g>
+      </g>
+    }
+    <Captions street={@street}/>
+    children()
+  </svg>
 }
 
 // The whole height of a house picks its window, which makes a large target for a finger.
