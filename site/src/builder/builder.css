@@ -3,7 +3,7 @@
   grid-template: "stage settings" minmax(9rem, 1fr) "outcome outcome" auto / minmax(0, 1fr) min(23rem, 55%);
 }
 
-.builder > :global(.stage) { grid-area: stage }
+.builder > :global(.stage) { grid-area: stage; touch-action: pinch-zoom }
 
 .settings {
   grid-area: settings;

@@ -1,6 +1,8 @@
 // The screen on which a street is built: its picture, its settings, and the verdict on it.
+import ./handles { Handles }
 import ./houses { HouseSettings, HouseTarget }
 import ./outcome { Outcome }
+import ./sky { SkySettings }
 import ../draft { default_name }
 import ../drafting
 import ../limits { max_name_length }
@@ -18,6 +20,7 @@ pub view Builder() {
       for house in 0..@street.houses.size {
         <HouseTarget house={house} is_chosen={house == @chosen} on.choose={@wanted = house}/>
       }
+      <Handles street={@street}/>
     </Preview>
     <div class="settings">
       if drafting.is_unsaved {
@@ -35,6 +38,7 @@ pub view Builder() {
         />
       </label>
       <HouseSettings chosen={@chosen} on.choose={@wanted = value}/>
+      <SkySettings/>
     </div>
     <Outcome/>
   </div>

@@ -52,7 +52,7 @@ test "Undo goes back over a removed house, and over the copying of a street" {
   expect verdict(tab) == "Par 4" and title(tab) == "Contrary Row"
   choose(tab, "Cup Final Way")
   tab.click(change_this)
-  expect verdict(tab) == "Par 9" and tab.is_disabled("Add a house")
+  expect verdict(tab) == "Par 9" and tab.is_disabled("Add a house") and tab.is_disabled("Add Blimp")
   tab.click("Remove a house")
   expect verdict(tab) == "Par 8"
   expect tab.attribute(role(:img, "the flats"), "transform") == "translate(826 176)"

@@ -49,6 +49,11 @@ pub view Preview(street: Street, children: view()) {
   </div>
 }
 
+// Returns how many of the picture's units there are to a pixel, in a stage of this size.
+pub fn units_per_pixel(street: Street, width: F64, height: F64) -> F64 {
+  max(F64(street.width()) / width, F64(picture_height) / height)
+}
+
 // `front` is drawn on each house, from its left wall.
 view Picture(game: Game, echo: Echo?, has_fireworks: Bool, front: view(Int), children: view()) {
   live street = game.street
