@@ -96,6 +96,7 @@ footer {
 /* Where a second line would squeeze the picture, the pencil stands for its words. */
 @media (height < 40rem) {
   .name { flex-wrap: nowrap }
+  .name h2 { font-size: 1.1rem }
   .change span { position: absolute; width: 1px; height: 1px; overflow: hidden; clip-path: inset(50%) }
 }
 

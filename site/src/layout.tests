@@ -1,5 +1,7 @@
 import test_tabs { css, open_tab, role, wait }
-import ./driving { play }
+import ./built { address_of }
+import ./driving { play, verdict }
+import ./samples { grans_street }
 
 with test_tabs
 
@@ -72,4 +74,52 @@ test "on a phone, street 12's markers and notches are large enough to read, and 
   for face in tab.bounding_boxes(css(".helper.toward .skin[r='15']")) {
     expect not markers.any(box => box.overlaps(face))
   }
+}
+
+test "at every size, the builder fits across, and its picture and verdict stay in view" {
+  set_time_limit(3m)
+  tab = open_tab("/?street=12")
+  tab.set_reduced_motion(true)
+  tab.click("Change this street")
+  tab.type("Name", "W".repeat(30))
+  expect verdict(tab) == "Par 9"
+  for (width, height) in [
+    (320, 568), (390, 800), (568, 320), (799, 1100), (844, 390), (1280, 720),
+  ] {
+    tab.resize(width, height)
+    expect not tab.overflows_horizontally(css("html, .settings"))
+    for box in tab.bounding_boxes(css("a, button, input, select, h2, .stage")) {
+      expect box.x >= 0.0 and box.x + box.width <= F64(width)
+    }
+
+    for box in tab.bounding_boxes(css(".stage, .verdict, .sharing, .history")) {
+      expect box.y >= 0.0 and box.y + box.height <= F64(height)
+    }
+  }
+}
+
+test "the builder's picture stays still as the verdict changes" {
+  set_time_limit(120s)
+  (width, height) = each((320, 568), (1280, 720))
+  tab = open_tab("/?street=5")
+  tab.resize(width, height)
+  tab.click("Change this street")
+  before = tab.bounding_box(css(".stage"))
+  tab.click("Remove Beacon Hill")
+  expect verdict(tab) == "No. 4 can't get a picture" and tab.bounding_box(css(".stage")) == before
+}
+
+test "the longest name, its result and its entry in Streets fit the smallest phone" {
+  set_time_limit(120s)
+  tab = open_tab("/{address_of(grans_street(name: "W".repeat(30)))}")
+  tab.set_reduced_motion(true)
+  tab.resize(320, 568)
+  play(tab, "1L 3L 1L 2R")
+  wait(2s)
+  for box in tab.bounding_boxes(css("a, button, h2")) {
+    expect box.x >= 0.0 and box.x + box.width <= 320.0 and box.y + box.height <= 568.0
+  }
+
+  tab.click("Streets")
+  expect not tab.overflows_horizontally(css("dialog"))
 }

@@ -19,6 +19,8 @@
 }
 
 .alert { margin: 0 }
+label { display: flex; align-items: center; gap: 0.6rem }
+input { flex: 1; min-width: 0 }
 
 /* The picture stays in view while the settings scroll under it. */
 @media (width < 50rem) and (orientation: portrait) {
@@ -29,5 +31,5 @@
       "outcome" auto / minmax(0, 1fr);
   }
 
-  .settings { padding: 0.6rem 0.75rem; border-radius: 0 }
+  .settings { gap: 0.7rem; padding: 0.6rem 0.75rem; border-radius: 0 }
 }

@@ -53,7 +53,7 @@ test "Undo goes back over a removed house, and over the copying of a street" {
   choose(tab, "Cup Final Way")
   tab.click(change_this)
   expect verdict(tab) == "Par 9" and tab.is_disabled("Add a house") and tab.is_disabled("Add Blimp")
-  tab.click("Remove a house")
+  tab.click("Remove the last")
   expect verdict(tab) == "Par 8"
   expect tab.attribute(role(:img, "the flats"), "transform") == "translate(826 176)"
   tab.click("Undo")
@@ -71,7 +71,7 @@ test "an earlier draft's verdict is never shown while a long street is being sol
   always(
     () => tab.texts(css(".verdict")) != ["Par 9"] or tab.count(css(".house")) == 6,
     () => {
-      tab.click("Remove a house")
+      tab.click("Remove the last")
       expect tab.is_visible("Working out the par…") and not is_playable(tab)
       expect verdict(tab) == "Par 8"
     },
@@ -193,4 +193,9 @@ test "if the browser won't store anything, a street can still be built, played a
   expect verdict(tab) == "Par 4"
   tab.click("Undo")
   expect verdict(tab) == "Par 2"
+}
+
+test "nothing that someone clicks or presses breaks the builder" {
+  set_time_limit(120s)
+  open_tab("/?builder").run_random_steps(60)
 }

@@ -62,7 +62,7 @@ pub view HouseSettings(chosen: Size, on.choose: Size) {
       <EditButton change={:add_house} on.made={on.choose(drafting.draft.street.houses.size - 1)}>
         <Icon name={icons.plus}/>"Add a house"
       </EditButton>
-      <EditButton change={:remove_house}><Icon name={icons.minus}/>"Remove a house"</EditButton>
+      <EditButton change={:remove_house}><Icon name={icons.minus}/>"Remove the last"</EditButton>
     </div>
   </Section>
 }
