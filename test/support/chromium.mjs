@@ -105,6 +105,10 @@ export async function open_tab(test, address, ...scripts) {
       return new Promise(resolve => requestAnimationFrame(resolve))
     }, name),
 
+    // `type` is "mousePressed", "mouseMoved" or "mouseReleased", and the button is down throughout.
+    mouse: (type, x, y) =>
+      send("Input.dispatchMouseEvent", { type, x, y, button: "left", buttons: 1, clickCount: 1 }, sessionId),
+
     // Makes shouts that are written as in "2L 3R".
     async play(shouts) {
       for (const [door, word] of shouts.split(" ")) {
