@@ -21,6 +21,16 @@ pub fn Workshop.make(edit self, change: Edit) {
 }
 
 pub fn Workshop.add_to_step(edit self, change: Edit) {
+  // Typing and moving are never one step.
+  if @before_step is some(before)
+      and if change is :rename(_) {
+        before.street != @draft.street
+      } else {
+        before.name != @draft.name
+      } {
+    @finish_step()
+  }
+
   if @before_step is none { @before_step = @draft }
   @draft.apply(change)
 }

@@ -117,3 +117,11 @@ test "landmarks of one kind are told apart, and only the one that's named is rem
   tab.click("Remove Gasholder 2")
   expect places(tab) == ["490, 70", "0, 224", "320, 224"] and tab.count(css(".landmark")) == 2
 }
+
+test "typing a name straight after a move is a step of its own" {
+  tab = open_tab("/?builder")
+  tab.click("Move Beacon Hill left")
+  tab.type("Name", "Mine")
+  tab.click("Undo")
+  expect tab.value("Name") == "My street" and places(tab) == ["480, 70"]
+}
