@@ -68,7 +68,7 @@ A game in progress:
 - If the browser won't store anything, the game still plays. After a move that can't be saved, its
   street opens afresh, and not at an earlier position.
 - If the storage is too full for a win, saved games are dropped until it fits, the oldest night's
-  first.
+  first. A built street's win includes its entry in Streets.
 
 Building:
 
@@ -76,7 +76,8 @@ Building:
   opens it. "Change this street" copies the puzzle on show over it, at its start and with its name.
 - Houses are added and removed at the right. A new one faces away, with an ordinary voice and its
   aerial up. Removing one moves whatever is then past the limits back to the nearest place inside.
-- Transmitters and landmarks are dragged, or moved by their arrow buttons or the arrow keys.
+- Transmitters and landmarks are dragged, or moved by their arrow buttons or the arrow keys, which go
+  10 units at a time, or 1 with Shift. A new one goes where it's furthest from the others.
 - Undo and Redo cover this visit's edits, copying included. A drag is one step, and so is a held key
   or a spell of typing.
 - The draft is saved after each edit, playable or not. A damaged one starts afresh. If another tab
@@ -85,7 +86,7 @@ Building:
   every screen is clear already, the street can't be cleared, or its par. Only a par allows Play and
   Copy link. While the par is being worked out, there's no verdict.
 - Building changes no game or result. Coming back from the builder is like coming back from another
-  street. If the browser won't store anything, building and links still work.
+  street. If the browser won't store anything, the builder says so, and building and links still work.
 
 The limits allow all twelve streets and every night. They're in the picture's units, in which a
 street is 170 wide for each house and 60 more, and the hillside is 316 from the top.
@@ -136,12 +137,13 @@ These hold for every street and every position.
 - Left is anticlockwise from behind. The other word, or the other way of facing, reverses that.
 - A screen is clear just when its aerial is on the notch nearest to a transmitter that nothing
   blocks, and the game is won just when every screen is clear.
+- The transmitter that a clear screen is said to receive is at that notch, and unblocked.
 - A line of sight is blocked just when some point of it is in a landmark's rectangle.
 
 **Pars and hints**
 
-- Every street, a night's included, can be cleared in par, and in no fewer shouts. A night's par is
-  from 5 to 8.
+- Every street, a night's or a built one included, can be cleared in par, and in no fewer shouts. A
+  night's par is from 5 to 8, and a built street's is at least 1, whatever its link says.
 - A hint is the first shout of a shortest win from the game as it stands, and its count is that
   win's length. Its window stays picked for as long as it stands. It says that there's no way just
   when there's none.
@@ -154,9 +156,11 @@ These hold for every street and every position.
   has open, and its aerials are where its shouts put them.
 - Undo straight after a shout takes it back, and Redo then makes it again. Undo straight after a
   Restart brings back any shouts that it dropped.
-- Only a shout, Undo, Redo, Restart or the Mute button saves anything, and only a shout records a
-  win. A win can't be recorded unless its shouts really clear its street, and it goes under that
-  street's name, which no other puzzle shares.
+- Only a shout, Undo, Redo or Restart saves a game or lists a street, and only a shout records a
+  win. Nothing else is written but the draft, the Mute setting and Forget, which only follows a yes.
+- A win can't be recorded unless its shouts really clear its street, and it goes under a key that no
+  other puzzle shares. Built streets share one only if they have the same houses and sky, and
+  renaming one keeps its key.
 
 **Games in progress**
 
@@ -175,10 +179,22 @@ These hold for every street and every position.
 - The text that's written for the results reads back with all of them. If some entries aren't counts
   of shouts, but the text is still a JSON table of results with no name repeated, every entry that
   is a count is kept.
+- Forgetting a built street removes its result, and no other puzzle's.
 - A street's number or a night's date, once written out, reads back as that puzzle.
 
-The proofs stop at values. They don't say what's drawn, or what the browser stores, and those that
-mention a night assume that the search for its street ends.
+**Building and links**
+
+- No edit, link or saved text can give a draft whose houses or sky break the limits. A name's limits
+  are checked each time that one is set.
+- A verdict is the first of the four that's true of the street as it stands, even if the last search
+  was of another. A draft that has a par can be played, at that par.
+- A draft's code reads back as that very draft, name included, and a code that opens is exactly the
+  code of the draft that it opens.
+- A code that's cut short, or has any one byte changed, is refused.
+
+The proofs stop at values. They don't say what's drawn, or what the browser stores. Those that
+mention a night assume that the search for its street ends, and those about a code assume that
+writing and reading it don't panic.
 
 ## What's only tested
 
@@ -197,6 +213,17 @@ mention a night assume that the search for its street ends.
 - That a night's street is the same for everybody, and doesn't change. One night is pinned house by
   house, in the page too, and all of 2027 by a checksum.
 - That the search for a night's street ends. It tries streets until one has a par from 5 to 8.
+- What each edit does within the limits, that the limits allow every existing street, the builder's
+  Undo and Redo, and that the draft is saved, over a reload and in two tabs.
+- That the page puts the code in its link and its address, says when one is refused, and offers Play
+  only with a par. One code is pinned, so that links which have been sent keep their meaning.
+- That the order of a street's landmarks doesn't change its key.
+- The list of built streets, and that Forget removes the right entry and game. The list shows the
+  par that was saved with an entry. A checksum catches damage to that, but not a forgery, which would
+  be put right by the next shout there.
+- That markers keep off faces, notches and each other, and beams off names, on generated streets.
+- Dragging, by mouse and finger. A script drags on the slowest street to solve, and opens Streets
+  with fifty of those.
 - Where each aerial stands in the picture, which the claims about sight take from the code.
 - The page: that it draws the game as it stands, and its words, buttons, keys, and fit in windows
   from 320 pixels wide. One that's under 568 pixels both ways may have to be scrolled down.
@@ -221,6 +248,9 @@ can't make a browser do.
 | level, levels, nightly, puzzle | The puzzles |
 | play | The puzzle on show, and what a player can do to it |
 | unfinished | A game in progress, as it's saved |
+| limits, draft, workshop, verdict | A street that's being built, its Undo, and what's said of it |
+| seal, link, built, listing | A built street's code, its puzzle, and its entry in Streets |
+| drafting, builder/ | The builder's state, and its screen |
 | session, saved, keys | The page's state, and what changes it |
 | proofs/ | The longer proofs |
 | app, controls, result, directory, help, popup, stars, wording | The page around the picture |
@@ -231,7 +261,13 @@ A night's street is built from its date and the five-house streets in levels.ste
 changes every night, including ones that people have saved, begun or shared, and fails
 nightly.tests.
 
-Of Stet's parts, it uses the look, icons, widgets/dialog, widgets/shortcuts and extra/undo. It leaves
-extra/zoomable, because a shout affects the whole street, which has to stay in view, and because its
-arrow keys are the shouts here. It leaves toasts and tooltips, because one line of advice stays
-above the buttons, and works on a touch screen too.
+A built street's link and key are made in link.stet, from the order of the cases of Facing, Voice and
+Landmark. Changing that order, or narrowing a limit, breaks links that people have sent.
+
+Of Stet's parts, it uses the look, icons, widgets/dialog, widgets/shortcuts, widgets/tabs and
+extra/undo. It leaves extra/zoomable, because a shout affects the whole street, which has to stay in
+view, and because its arrow keys are the shouts here. It leaves toasts and tooltips, because one line
+of advice stays above the buttons, and works on a touch screen too, and a refused link's notice has to
+last as long as the street that stands in for it. It leaves extra/sortable's dragging and
+extra/gestures, because a finger has to move a piece at once, and nothing is reordered, panned or
+zoomed.

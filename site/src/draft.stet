@@ -92,6 +92,7 @@ pub fn Draft.allows(self, change: Edit) -> Bool {
 pub fn Draft.apply(edit self, change: Edit) {
   claim if not old @allows(change) { identical(self, old self) }
   claim if change is :rename(_) { @street == old @street }
+  claim if change is not (:rename(_) | :replace(_)) { @name == old @name }
 
   if not @allows(change) { return }
   width = @street.width()

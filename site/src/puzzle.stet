@@ -1,6 +1,7 @@
 // Which puzzle is which: how one is named in an address and in what's saved.
 import time { Date }
 import ./built { Built, address_of, built_key }
+import ./draft { Draft }
 import ./level { Level }
 import ./levels { levels }
 import ./link
@@ -77,6 +78,15 @@ pub proof fn keys_differ(a: Puzzle, b: Puzzle) {
   if a is :built(one) and b is :built(other) and a.key() == b.key() {
     link.fingerprints_differ(one.draft, other.draft)
   }
+}
+
+// No built street, playable or not, has the key of one of the twelve, a night or another street.
+pub proof fn built_keys_are_their_own(draft: Draft, other: Puzzle) {
+  require built_key(draft) == other.key()
+
+  claim other is :built(built) and link.is_same_street(draft.street, built.draft.street)
+
+  if other is :built(built) { link.fingerprints_differ(draft, built.draft) }
 }
 
 // Renaming a built street keeps its best and its game.

@@ -80,6 +80,12 @@ const listing_prefix = "left-a-bit.listed."
 
 fn listing_key(draft: Draft) -> Text { "{listing_prefix}{built_key(draft)}" }
 
+// Listing a street can't replace a game or the results, and Forget removes the game that's its own.
+pub proof fn listings_are_kept_apart(built: Built, other: Puzzle) {
+  claim listing_key(built.draft) != progress_key and listing_key(built.draft) != game_key(other)
+  claim built_game_key(built.draft) == game_key(:built(built))
+}
+
 // The built streets that have been shouted on, the latest first.
 pub fn listings() -> List<Listing> {
   var found = List<Listing>()

@@ -24,7 +24,7 @@ pub view Builder() {
     </Preview>
     <div class="settings">
       if drafting.is_unsaved {
-        <p class="alert warning">"This browser won't keep the draft. Copy its link to keep it."</p>
+        <p class="alert warning">"This browser won't keep the draft after you leave."</p>
       }
       <label>
         "Name"
