@@ -3,31 +3,35 @@ part of play
 
 // The same shouts put the aerials in the same places, so these bring back the whole position.
 pub proof fn steps_are_taken_back(play: Play, word: Word) {
-  spec shouted = with_shout(play, word)
-  claim if shouted.game.shouts != play.game.shouts {
-    with_undo(shouted).game.shouts == play.game.shouts
-      and with_redo(with_undo(shouted)).game.shouts == shouted.game.shouts
+  claim if with_shout(play, word) returns shouted
+      and shouted.game.shouts != play.game.shouts
+      and with_undo(shouted) returns undone {
+    undone.game.shouts == play.game.shouts
+      and if with_redo(undone) returns redone { redone.game.shouts == shouted.game.shouts }
   }
 
-  claim if not play.game.shouts.is_empty() {
-    with_undo(with_restart(play)).game.shouts == play.game.shouts
+  claim if not play.game.shouts.is_empty()
+      and with_restart(play) returns restarted
+      and with_undo(restarted) returns undone {
+    undone.game.shouts == play.game.shouts
   }
 }
 
 // A game in progress comes back as it was left, and any other street opens afresh.
 pub proof fn comes_back_as_left(play: Play) {
-  spec (left, back) = (play.game, Play(play.puzzle, unfinished.text_of(play.game)).game)
-  claim if left.is_won() {
-    back.shouts.is_empty()
-  } else {
-    back.shouts == left.shouts and back.aims() == left.aims()
+  spec left = play.game
+  claim if unfinished.text_of(left) returns text and Play(play.puzzle, text) returns back {
+    if left.is_won() {
+      back.game.shouts.is_empty()
+    } else {
+      back.game.shouts == left.shouts and back.game.aims() == left.aims()
+    }
   }
 }
 
 // Whatever was saved, there's no win to record until the player has shouted.
 pub proof fn is_never_opened_won(puzzle: Puzzle, kept: Str?) {
-  spec play = Play(puzzle, kept)
-  claim play.game.shouts.is_empty() or play.win() is none
+  claim if Play(puzzle, kept) returns play { play.game.shouts.is_empty() or play.win() is none }
 }
 
 fn with_shout(play: Play, word: Word) -> Play {
