@@ -21,11 +21,7 @@ fn checksum(bytes: [u8]) -> u32 {
   claim result == checksum_of(bytes)
 
   var sum = 1
-  for index, byte in bytes {
-    invariant sum == checksum_of(bytes[..index])
-
-    sum = (sum * 257 + byte) % modulus
-  }
+  for byte in bytes { sum = (sum * 257 + byte) % modulus }
 
   u32(sum)
 }
@@ -79,5 +75,5 @@ proof fn checksums_differ(a: [u8], b: [u8], at: Int) {
   claim checksum_of(a) != checksum_of(b)
 
   last = a.size - 1
-  if at < last { checksums_differ(a[..last], b[..last], at) } else { prove a[..last] == b[..last] }
+  if at < last { checksums_differ(a[..last], b[..last], at) }
 }

@@ -53,6 +53,7 @@ proof fn numbers_read_back(street: Street) {
 
   claim street_from(numbers_of(street)) == street
 
+  // Each house, transmitter and landmark is read back from its own number.
   prove every house in street.houses { house_from(house_number(house)) == house }
   prove every mast in street.transmitters { transmitter_from(transmitter_number(mast)) == mast }
   prove every obstacle in street.obstacles { landmark_from(landmark_number(obstacle)) == obstacle }
