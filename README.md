@@ -76,8 +76,8 @@ Building:
   opens it. "Change this street" copies the puzzle on show over it, at its start and with its name.
 - Houses are added and removed at the right. A new one faces away, with an ordinary voice and its
   aerial up. Removing one moves whatever is then past the limits back to the nearest place inside.
-- Transmitters and landmarks are dragged, or moved by their arrow buttons or the arrow keys, which go
-  10 units at a time, or 1 with Shift. A new one goes where it's furthest from the others.
+- Transmitters and landmarks are dragged, or moved by their arrow buttons or the arrow keys, which
+  go 10 units at a time, or 1 with Shift. A new one goes where it's furthest from the others.
 - Undo and Redo cover this visit's edits, copying included. A drag is one step, and so is a held key
   or a spell of typing.
 - The draft is saved after each edit, playable or not. A damaged one starts afresh. If another tab
@@ -86,7 +86,8 @@ Building:
   every screen is clear already, the street can't be cleared, or its par. Only a par allows Play and
   Copy link. While the par is being worked out, there's no verdict.
 - Building changes no game or result. Coming back from the builder is like coming back from another
-  street. If the browser won't store anything, the builder says so, and building and links still work.
+  street. If the browser won't store anything, the builder says so, and building and links still
+  work.
 
 The limits allow all twelve streets and every night. They're in the picture's units, in which a
 street is 170 wide for each house and 60 more, and the hillside is 316 from the top.
@@ -219,8 +220,8 @@ writing and reading it don't panic.
   only with a par. One code is pinned, so that links which have been sent keep their meaning.
 - That the order of a street's landmarks doesn't change its key.
 - The list of built streets, and that Forget removes the right entry and game. The list shows the
-  par that was saved with an entry. A checksum catches damage to that, but not a forgery, which would
-  be put right by the next shout there.
+  par that was saved with an entry. A checksum catches damage to that, but not a forgery, which
+  would be put right by the next shout there.
 - That markers keep off faces, notches and each other, and beams off names, on generated streets.
 - Dragging, by mouse and finger. A script drags on the slowest street to solve, and opens Streets
   with fifty of those.
@@ -261,13 +262,13 @@ A night's street is built from its date and the five-house streets in levels.ste
 changes every night, including ones that people have saved, begun or shared, and fails
 nightly.tests.
 
-A built street's link and key are made in link.stet, from the order of the cases of Facing, Voice and
-Landmark. Changing that order, or narrowing a limit, breaks links that people have sent.
+A built street's link and key are made in link.stet, from the order of the cases of Facing, Voice
+and Landmark. Changing that order, or narrowing a limit, breaks links that people have sent.
 
 Of Stet's parts, it uses the look, icons, widgets/dialog, widgets/shortcuts, widgets/tabs and
 extra/undo. It leaves extra/zoomable, because a shout affects the whole street, which has to stay in
-view, and because its arrow keys are the shouts here. It leaves toasts and tooltips, because one line
-of advice stays above the buttons, and works on a touch screen too, and a refused link's notice has to
-last as long as the street that stands in for it. It leaves extra/sortable's dragging and
+view, and because its arrow keys are the shouts here. It leaves toasts and tooltips, because one
+line of advice stays above the buttons, and works on a touch screen too, and a refused link's notice
+has to last as long as the street that stands in for it. It leaves extra/sortable's dragging and
 extra/gestures, because a finger has to move a piece at once, and nothing is reordered, panned or
 zoomed.
