@@ -6,10 +6,11 @@ turns his aerial one notch, by his own idea of left. Get every screen clear at o
 shouts as you can.
 
 There are twelve streets, and a new one for every night. Click a house and then a shout, or press
-its door number and then ← or →. Undo and hints cost nothing. Your best results and your games
-in progress are kept in the browser. To share a street, send its address. An address that names no
-street changes to that of the first one you haven't won, or of tonight's once you've won all twelve.
-You can also build a street of your own, and send its link to a friend.
+its door number and then ← or →. "Keep going", or Shift with an arrow, shouts until the picture
+comes. Undo and hints cost nothing. Your best results and your games in progress are kept in the
+browser. To share a street, send its address. An address that names no street changes to that of the
+first one you haven't won, or of tonight's once you've won all twelve. You can also build a street
+of your own, and send its link to a friend.
 
     stet run --watch       # serves it at http://127.0.0.1:8080
     stet test --scripts    # needs Node 22.15 or later, and Chromium
@@ -48,6 +49,21 @@ Where the brief is silent:
   afresh and the next win puts that text aside, under `left-a-bit.progress.unread`. Text that isn't
   JSON is only put aside, and never searched for results.
 - Of two wins in two tabs at the same instant, one may be lost.
+
+Keep going:
+
+- "Keep going left!" and "Keep going right!" turn the picked house's aerial by that word as far as
+  the first notch that gives it a picture, past any blocked one. With no window picked, or a shut
+  one, they do nothing.
+- A press is the ordinary shout, made once for each notch, so it counts from one to seven. It's
+  saved, lists a built street and wins as those shouts would.
+- Who hears is decided afresh at each notch. A neighbour relays only while he has a picture, so a
+  helper beyond him may turn for just part of the press.
+- One Undo takes back the whole press, and one Redo makes it again. It's one of Undo's 1,000 steps.
+  After a break, Undo takes its shouts back one at a time.
+- The aerials are seen to go round the way that they were turned, even the long way, and the speech
+  bubbles have the new words. That's over within two seconds, and the next move needn't wait.
+- A hint never suggests it, and a held key makes just one press.
 
 A game in progress:
 
