@@ -131,6 +131,36 @@ pub fn Game.shout(edit self, shout: Shout) -> Bool {
   true
 }
 
+// Makes the shout until its own window shuts, and returns who heard it each time.
+pub fn Game.keep_going(edit self, shout: Shout) -> List<Audience> {
+  proved require @is_open(shout.window) and @street.can_receive(shout.window)
+  spec window = shout.window
+  spec turn = turn_for((old @street).houses[window].facing, shout.word)
+  claim @street == old @street
+  claim 1 <= result.size <= 7 and @shouts == old @shouts + List.filled(result.size, shout)
+
+  // The aerial turns a notch for each shout, and stops at the first picture that it comes to.
+  claim @turns[window] == old @turns[window] + result.size * turn
+  claim @street.receives(window, @aim(window))
+  claim every notches in 0..result.size {
+    not @street.receives(window, (old @aim(window) + notches * turn).floor_mod(notch_count))
+  }
+
+  // Every helper turns his own way, a notch for each time that he heard.
+  claim every roof, house in @street.houses {
+    times = result.count(audience => audience.has(roof))
+    @turns[roof] == old @turns[roof] + times * turn_for(house.facing, shout.word)
+  }
+
+  var audiences = List<Audience>()
+  while @is_open(shout.window) {
+    audiences.push(@audience(shout.window))
+    _ = @shout(shout)
+  }
+
+  audiences
+}
+
 // A new game in which these shouts have been tried.
 pub fn Game.replayed(street: Street, shouts: [Shout]) -> Game {
   spec start = starting_aims(street)

@@ -1,5 +1,6 @@
 import ./model
 import ./samples { plain_street }
+import ./shouting { Word }
 import ./street { House, max_houses }
 
 fn facing_away(starts: [Notch]) -> Game {
@@ -64,4 +65,19 @@ test "a game goes as it would if the helpers acted it out" (
     if acted is some(turned) { notches = turned }
     expect aims(game).map(aim => Int(aim)) == notches
   }
+}
+
+test "keeping going stops at the first picture, which is from one notch away to seven" {
+  start = each(1..=7)
+  (word, notches) = each((Word.left, -start), (Word.right, 8 - start))
+  var game = facing_away([start])
+  expect game.keep_going(Shout { window: 0, word }).size == notches.abs()
+  expect game.turns == [notches] and game.shouts.size == notches.abs() and game.is_won()
+}
+
+test "while he keeps going, a neighbour relays only the shout that's made as he has a picture" {
+  var game = facing_away([5, 2, 4, 4])
+  audiences = game.keep_going(Shout { window: 0, word: :left })
+  expect audiences.map(audience => audience.last) == [1, 1, 2, 1, 1]
+  expect game.turns == [-5, -5, -1, 0] and game.pictures() == [true, false, false, false]
 }

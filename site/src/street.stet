@@ -75,6 +75,10 @@ pub spec fn Street.receives(self, house: Int, aim: Int) -> Bool {
   }
 }
 
+pub spec fn Street.can_receive(self, house: Int) -> Bool {
+  any aim: Notch { @receives(house, aim) }
+}
+
 pub fn Street.reception(self, house: Int, aim: Notch) -> Reception {
   require 0 <= house < @houses.size
   spec from = @aerial(house)

@@ -2,24 +2,19 @@
 import ./game { Game }
 import ./plans { is_all_clear, is_fewest, starting_aims, wins }
 import ./shouting { Shout }
-import ./sight { Notch }
 import ./solver { solve }
 import ./street { Street }
 
 pub type Verdict = no_picture(house: Int) | already_clear | unclearable | par(Size)
 
-spec fn can_receive(street: Street, house: Int) -> Bool {
-  any aim: Notch { street.receives(house, aim) }
-}
-
 // The verdict is the first of the four that's true.
 pub spec fn is_verdict_on(verdict: Verdict, street: Street) -> Bool {
   start = starting_aims(street)
-  all_can_receive = every house in 0..street.houses.size { can_receive(street, house) }
+  all_can_receive = every house in 0..street.houses.size { street.can_receive(house) }
   match verdict {
     :no_picture(house) => 0 <= house < street.houses.size
-      and not can_receive(street, house)
-      and every lower in 0..house { can_receive(street, lower) }
+      and not street.can_receive(house)
+      and every lower in 0..house { street.can_receive(lower) }
     :already_clear => all_can_receive and is_all_clear(street, start)
     :unclearable => all_can_receive and every plan: List<Shout> { not wins(street, start, plan) }
     :par(shouts) => all_can_receive and shouts >= 1 and is_fewest(street, start, shouts)
@@ -31,7 +26,7 @@ pub fn at_a_glance(street: Street) -> Verdict? {
   claim if result is some(verdict) { is_verdict_on(verdict, street) }
   claim if result is none {
     not is_all_clear(street, starting_aims(street))
-      and every house in 0..street.houses.size { can_receive(street, house) }
+      and every house in 0..street.houses.size { street.can_receive(house) }
   }
 
   for house in 0..street.houses.size {
