@@ -55,6 +55,17 @@ pub fn act_out(street: Street, good: [List<Int>], notches: [Int], shout: Shout) 
   turned
 }
 
+// The word is called again and again until the picture comes. Returns the notches after each call.
+pub fn keep_going(street: Street, good: [List<Int>], from: [Int], shout: Shout) -> List<List<Int>> {
+  var positions = List<List<Int>>(), notches: List<Int> = copy from
+  while act_out(street, good, notches, shout) is some(turned) {
+    positions.push(turned)
+    notches = turned
+  }
+
+  positions
+}
+
 // Tries every shout from the start, a round at a time. It's none if the street can't be cleared.
 pub fn fewest_shouts(street: Street) -> Size? {
   good = good_notches(street)

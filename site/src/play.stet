@@ -8,6 +8,7 @@ import ./level { Level }
 import ./plans { starting_aims, wins }
 import ./puzzle { Puzzle }
 import ./shouting { Shout, Word }
+import ./sight { notch_count }
 import ./unfinished { game_from, is_opened_from }
 
 part proofs/play
@@ -85,16 +86,47 @@ pub fn Play.shout(edit self, word: Word) -> Echo? {
     echo.shout.window == old @picked
       and echo.shout.word == word
       and @game.shouts == old @game.shouts + [echo.shout]
-      and echo.audience == old @game.audience(echo.shout.window)
+      and echo.audiences == [old @game.audience(echo.shout.window)]
   }
 
   window = try @picked
   if not @game.is_open(window) { return none }
-  echo = Echo { shout: Shout { window, word }, audience: @game.audience(window) }
+  shout = Shout { window, word }
+  echo = Echo { shout, extent: :a_bit, audiences: [@game.audience(window)] }
   @history.record(@game.shouts)
-  _ = @game.shout(echo.shout)
+  _ = @game.shout(shout)
   @hint = none
   echo
+}
+
+// Shouts until the picked house has a picture, as one step. Returns none, and changes nothing,
+// unless an open window is picked.
+pub fn Play.keep_going(edit self, word: Word) -> Echo? {
+  claim (result is not none) == (old @picked is some(window) and old @game.is_open(window))
+  claim if result is none { identical(self, old self) } else { @can_undo() }
+  claim if result is some(echo) {
+    echo.shout.window == old @picked
+      and echo.shout.word == word
+      and 1 <= echo.audiences.size <= 7
+      and @game.shouts == old @game.shouts + List.filled(echo.audiences.size, echo.shout)
+  }
+
+  // The picked house ends with a clear screen, and its aerial hasn't gone past a picture.
+  claim if result is not none and old @picked is some(window) {
+    (from, to) = (old @game.turns[window], @game.turns[window])
+    start = @game.street.houses[window].start
+    @game.pictures()[window] and every turn in min(from, to) + 1..max(from, to) {
+      not @game.street.receives(window, (start + turn).floor_mod(notch_count))
+    }
+  }
+
+  window = try @picked
+  if not @game.is_open(window) { return none }
+  shout = Shout { window, word }
+  @history.record(@game.shouts)
+  audiences = @game.keep_going(shout)
+  @hint = none
+  Echo { shout, extent: :keep_going, audiences }
 }
 
 pub fn Play.can_undo(self) -> Bool { @history.can_undo() }

@@ -4,21 +4,34 @@ import ./unfinished { text_of }
 
 type Door = Int where 0 <= it < 3
 type Number = Int where 1 <= it <= 4
-type Step = shout(Door, Word) | undo | redo | restart | follow_hint | go_to(Number) | reload
 
-// What the player sees of a game.
-data Sight { notches: List<Int>, shouts: Int }
+type Step =
+  | shout(Door, Word)
+  | keep_going(Door, Word)
+  | undo
+  | redo
+  | restart
+  | follow_hint
+  | go_to(Number)
+  | reload
+
+// What the player sees of a game. `passed` has the positions that its last move went through.
+data Sight { notches: List<Int>, shouts: Int, passed: List<List<Int>> = [] }
 
 fn first_sight(number: Number) -> Sight {
   Sight { notches: levels[number - 1].street.houses.map(house => Int(house.start)), shouts: 0 }
 }
 
-// What's left of a line of positions after a break: those since the last Restart, unless it's won.
+// What's left of a line of positions after a break: one for each shout since the last Restart,
+// unless it's won.
 fn line_after_break(number: Number, line: [Sight]) -> List<Sight> {
   good = model.good_notches(levels[number - 1].street)
   last = line[line.size - 1]
   is_won = List.filled_by(good.size, house => good[house].has(last.notches[house])).all(it => it)
-  if is_won { [first_sight(number)] } else { line[line.size - 1 - last.shouts..] }
+  if is_won { return [first_sight(number)] }
+  positions = line.flat_map(sight => sight.passed + [sight.notches])
+  kept = positions[positions.size - 1 - last.shouts..]
+  List.filled_by(kept.size, shouts => Sight { notches: kept[shouts], shouts })
 }
 
 test "Undo, Redo, Restart, a reload and a change of street go as a plain list of positions says" (
@@ -34,6 +47,14 @@ test "Undo, Redo, Restart, a reload and a change of street go as a plain list of
       :shout(window, word) => {
         play.pick(window)
         wanted = Shout { window, word }
+      }
+      :keep_going(window, word) => {
+        play.pick(window)
+        good = model.good_notches(street)
+        var passed = model.keep_going(street, good, line[at].notches, Shout { window, word })
+        expect (play.keep_going(word) is none) == passed.is_empty()
+        shouts = line[at].shouts + passed.size
+        if passed.pop() is some(notches) { next = Sight { notches, shouts, passed } }
       }
       :follow_hint => {
         play.ask_for_hint()
@@ -79,7 +100,7 @@ test "Undo, Redo, Restart, a reload and a change of street go as a plain list of
 
     game = play.game
     notches = List.filled_by(game.turns.size, house => Int(game.aim(house)))
-    expect Sight { notches, shouts: game.shouts.size } == line[at]
+    expect notches == line[at].notches and game.shouts.size == line[at].shouts
     expect play.can_undo() == (at > 0) and play.can_redo() == (at < line.size - 1)
     texts[number] = text_of(game)
     lines[number] = line_after_break(number, line[..at + 1])
@@ -113,4 +134,24 @@ test "only a game that's won gives a win" {
   expect play.shout(:left) is not none and play.win() is none
   expect play.shout(:left) is not none and play.win()?.shouts.size == 2
   expect play.undo() and play.win() is none
+}
+
+test "on all twelve streets, keeping going is acted out notch for notch, and is one step" (
+  presses: List<(u8, Word)>,
+) {
+  var play = Play(:street(each(1..=12)))
+  street = copy play.level.street
+  good = model.good_notches(street)
+  var notches = street.houses.map(house => Int(house.start))
+  for (door, word) in presses[..min(presses.size, 8)] {
+    shout = Shout { window: Int(door) % notches.size, word }
+    positions = model.keep_going(street, good, notches, shout)
+    before = copy play.game
+    play.pick(shout.window)
+    expect (play.keep_going(word)?.audiences.size else 0) == positions.size
+    notches = positions.last() else continue
+    after = copy play.game
+    expect List.filled_by(notches.size, house => Int(after.aim(house))) == notches
+    expect play.undo() and play.game == before and play.redo() and play.game == after
+  }
 }

@@ -5,6 +5,9 @@ import ./street { Facing }
 
 pub type Word = left | right
 
+// How far a helper is told to turn. To keep going is to make the same shout once for each notch.
+pub type Extent = a_bit | keep_going
+
 pub data Shout { window: Int, word: Word }
 
 pub Shout is Json

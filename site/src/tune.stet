@@ -25,15 +25,19 @@ pub fn notes_for(game: Game, echo: Echo) -> List<Note> {
   (street, shout) = (game.street, echo.shout)
   pictures = game.pictures()
   var notes = call(shout.word, pitch_of(street.houses[shout.window].voice), 0.0, 0.16)
-  for roof in echo.audience.first..=echo.audience.last {
-    turn = echo.delay(street, roof)
-    if relay_of(street, shout.window, roof) is some(relay) {
-      notes += call(shout.word, helper_pitch, echo.repeat_delay(street, relay), 0.08)
+  audience = echo.audience()
+  for roof in audience.first..=audience.last {
+    if relay_of(street, shout.window, roof) is not none {
+      notes += call(shout.word, helper_pitch, echo.repeat_delay(street, roof), 0.08)
     }
 
-    click = turn + 0.2 + 0.03 * F64(roof)
-    notes.push(Note { timbre: :ratchet, start: click, length: 0.03, pitch: 1300.0, volume: 0.03 })
-    if pictures[roof] { notes.push(bell(bells[roof], turn + 0.4)) }
+    for turn in echo.notch_delays(street, roof) {
+      click = turn + echo.seconds_per_notch() / 2.0 + 0.03 * F64(roof)
+      notes.push(Note { timbre: :ratchet, start: click, length: 0.03, pitch: 1300.0, volume: 0.03 })
+    }
+
+    stop = echo.delay(street, roof) + echo.duration(street, roof)
+    if pictures[roof] { notes.push(bell(bells[roof], stop)) }
   }
 
   if game.is_won() {

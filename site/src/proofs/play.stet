@@ -17,6 +17,19 @@ pub proof fn steps_are_taken_back(play: Play, word: Word) {
   }
 }
 
+// One Undo puts back the count and every aerial, however many shouts the press made.
+pub proof fn keeping_going_is_one_step(play: Play, word: Word) {
+  claim if with_keep_going(play, word) returns pressed
+      and pressed.game.shouts != play.game.shouts
+      and with_undo(pressed) returns undone {
+    undone.game.shouts == play.game.shouts
+      and undone.game.aims() == play.game.aims()
+      and if with_redo(undone) returns redone {
+        redone.game.shouts == pressed.game.shouts and redone.game.aims() == pressed.game.aims()
+      }
+  }
+}
+
 // A game in progress comes back as it was left, and any other street opens afresh.
 pub proof fn comes_back_as_left(play: Play) {
   spec left = play.game
@@ -37,6 +50,12 @@ pub proof fn is_never_opened_won(puzzle: Puzzle, kept: Str?) {
 fn with_shout(play: Play, word: Word) -> Play {
   var later = copy play
   _ = later.shout(word)
+  later
+}
+
+fn with_keep_going(play: Play, word: Word) -> Play {
+  var later = copy play
+  _ = later.keep_going(word)
   later
 }
 

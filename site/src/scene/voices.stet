@@ -58,12 +58,14 @@ view Hop(street: Street, from: Int, to: Int) {
 
 // The speech bubbles of a shout that has just been made.
 pub view Bubbles(street: Street, echo: Echo) {
+  live audience = echo.audience()
+
   <g aria-hidden="true">
-    for roof in echo.audience.first..=echo.audience.last {
+    for roof in @audience.first..=@audience.last {
       if relay_of(street, echo.shout.window, roof) is some(relay) {
         (x, y) = feet(street, relay)
         <g class="repeat" transform="translate({x} {y - 86}) scale(0.72)">
-          <Bubble word={echo.shout.word} delay={echo.repeat_delay(street, relay)}/>
+          <Bubble word={echo.shout.word} delay={echo.repeat_delay(street, roof)}/>
         </g>
       }
     }
