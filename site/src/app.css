@@ -44,7 +44,7 @@ footer {
   align-content: center;
   align-items: center;
   gap: 0.6rem 1.5rem;
-  min-height: 7.75rem;
+  min-height: 10.75rem;
   padding: 0.5rem max(1.25rem, 50vw - 32rem) 0.9rem;
   background: var(--road);
   font-size: 1rem;
@@ -63,10 +63,19 @@ footer {
   footer {
     grid-template: "advice advice" 2.7rem "score tools" auto "shouts shouts" auto / auto 1fr;
     gap: 0.4rem 0.5rem;
-    min-height: 11.5rem;
+    min-height: 14.25rem;
     padding: 0.2rem 0.75rem 0.9rem;
     font-size: 0.95rem;
   }
+}
+
+/* A short window has smaller buttons. The footer is as tall with the result as it is with them. */
+@media (height < 40rem) {
+  footer { min-height: 8.5rem; padding-block: 0.2rem 0.5rem }
+}
+
+@media (height < 40rem) and (width < 50rem) {
+  footer { row-gap: 0.15rem; min-height: 11.9rem }
 }
 
 /* A phone on its side has no height to spare, so the street gets a column of its own. */
@@ -87,8 +96,9 @@ footer {
   footer {
     grid-area: footer;
     grid-template: "advice advice" 2.5rem "score tools" auto "shouts shouts" auto / auto 1fr;
-    gap: 0.3rem;
-    padding: 0.2rem 0.6rem 0.7rem;
+    gap: 0.15rem 0.3rem;
+    min-height: 11.5rem;
+    padding: 0.2rem 0.6rem 0.5rem;
     font-size: 0.85rem;
   }
 }

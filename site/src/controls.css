@@ -1,8 +1,7 @@
 .advice { grid-area: advice; margin: 0; text-align: center }
-.shouts { grid-area: shouts; display: flex; gap: 0.75rem }
+.shouts { grid-area: shouts; display: grid; grid-template-columns: 1fr 1fr; gap: 0.65rem 0.75rem }
 
 .shout {
-  flex: 1;
   height: 3.4rem;
   padding: 0 0.5rem;
   border: none;
@@ -13,12 +12,26 @@
   touch-action: manipulation;
 }
 
-.shout.left { --color: var(--left) }
-.shout.right { --color: var(--right); flex-direction: row-reverse }
+.left { --color: var(--left) }
+.right { --color: var(--right) }
+.shout.right { flex-direction: row-reverse }
 .shout.left :global(svg) { scale: -1 1 }
 .shout:hover { filter: brightness(1.08) }
 .shout:active { translate: 0 3px; box-shadow: none }
-.shout[aria-disabled="true"] { opacity: 0.4; filter: none; translate: none; cursor: not-allowed }
+
+.keep-going {
+  height: 2.25rem;
+  min-height: 0;
+  padding: 0 0.25rem;
+  border: 1px solid color-mix(in srgb, var(--color) 55%, transparent);
+  background: none;
+  color: var(--color);
+  font-size: 0.9rem;
+  touch-action: manipulation;
+}
+
+.keep-going:not([aria-disabled="true"]):hover { background: color-mix(in srgb, var(--color) 12%, transparent) }
+.shouts > [aria-disabled="true"] { opacity: 0.4; filter: none; translate: none; cursor: not-allowed }
 
 .score { grid-area: score; display: flex; gap: clamp(0.5rem, 2.4cqi, 1.75rem); margin: 0 }
 .score div { display: flex; flex-direction: column-reverse; align-items: center }
@@ -38,3 +51,10 @@
 }
 
 .tools :global(svg) { width: 1.25rem; height: 1.25rem }
+
+/* In a short window, the buttons make room for their second row, so that the picture needn't. */
+@media (height < 40rem) {
+  .shouts { row-gap: 0.5rem }
+  .shout, .tools button { height: 2.75rem }
+  .keep-going { height: 2rem }
+}

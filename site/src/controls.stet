@@ -1,4 +1,4 @@
-// The bar along the road, with the two shouts and the score.
+// The bar along the road, with the shouts and the score.
 import icons { Icon }
 import ./session
 import ./shouting { Word }
@@ -16,6 +16,8 @@ pub view Controls() {
   <div class="shouts">
     <ShoutButton word={:left}/>
     <ShoutButton word={:right}/>
+    <KeepGoingButton word={:left}/>
+    <KeepGoingButton word={:right}/>
   </div>
   <Tools/>
 }
@@ -36,10 +38,20 @@ view ShoutButton(word: Word) {
     class="shout {word.name}"
     class.hinted={session.hint is some(:next(best, _)) and best.word == word}
     aria-disabled={session.shouter is none}
-    on.click={session.shout(word)}
+    on.click={session.shout(word, :a_bit)}
   >
     <Icon name={icons.megaphone}/>
-    {wording.cry(word)}
+    {wording.cry(word, :a_bit)}
+  </button>
+}
+
+view KeepGoingButton(word: Word) {
+  <button
+    class="keep-going {word.name}"
+    aria-disabled={session.shouter is none}
+    on.click={session.shout(word, :keep_going)}
+  >
+    {wording.cry(word, :keep_going)}
   </button>
 }
 

@@ -9,6 +9,12 @@ pub fn play(tab: BrowserTab, shouts: Str) {
   }
 }
 
+// Picks a window, and keeps going "left" or "right" from it.
+pub fn keep_going(tab: BrowserTab, number: Int, word: Str) {
+  tab.click(role(:button, "No. {number}"))
+  tab.click("Keep going {word}!")
+}
+
 // Opens the list of streets, and follows the link to one.
 pub fn choose(tab: BrowserTab, street: Str) {
   tab.click("Streets")

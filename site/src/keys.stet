@@ -27,7 +27,7 @@ pub fn press(event: KeyEvent) {
   if event.repeat and move is not (:undo | :redo) { return }
   match move {
     :pick(window) => session.pick(window)
-    :shout(word) => session.shout(word)
+    :shout(word) => session.shout(word, :a_bit)
     :undo => session.step_back()
     :redo => session.step_forward()
     :restart => session.start_over()

@@ -50,8 +50,24 @@ test "at every size, the controls and the result fit across, and down if there's
   }
 }
 
+test "Keep going is under its own shout, smaller, and in view under the longest story" {
+  set_time_limit(120s)
+  tab = open_tab("/?street=4")
+  for (width, height) in [(320, 568), (568, 320), (568, 512), (800, 512), (1280, 720)] {
+    tab.resize(width, height)
+    expect not tab.overflows_horizontally(css(".shouts > button"))
+    for word in ["left", "right"] {
+      shout = tab.bounding_box(css(".shout.{word}"))
+      box = tab.bounding_box("Keep going {word}!")
+      expect box.x == shout.x and box.y > shout.y + shout.height
+      expect 32.0 <= box.height < shout.height and box.y + box.height <= F64(height)
+    }
+  }
+}
+
 test "the street stays still while the advice changes and the result comes up" {
-  (width, height) = each((390, 800), (1280, 720))
+  set_time_limit(120s)
+  (width, height) = each((320, 568), (390, 800), (568, 512), (800, 512), (1280, 720))
   tab = open_tab("/")
   tab.resize(width, height)
   before = tab.bounding_box(css(".stage"))

@@ -7,7 +7,7 @@ import ./echo { Echo }
 import ./play { Play }
 import ./puzzle { Puzzle, built_named, night_named, street_named }
 import ./saved
-import ./shouting { Word }
+import ./shouting { Extent, Word }
 import ./sound
 import ./tune
 
@@ -101,8 +101,13 @@ pub fn is_on_show(key: Str) -> Bool { not @is_building and @puzzle.key() == key 
 
 pub fn pick(window: Int) { @play.pick(window) }
 
-pub fn shout(word: Word) {
-  made = @play.shout(word) else return
+pub fn shout(word: Word, extent: Extent) {
+  outcome = match extent {
+    :a_bit => @play.shout(word)
+    :keep_going => @play.keep_going(word)
+  }
+
+  made = outcome else return
   @echo = made
   if @play.puzzle is :built(built) { saved.list_first(built) }
   saved.keep_game(@play)

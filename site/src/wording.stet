@@ -1,14 +1,16 @@
 // What the page says about a game, in words.
 import ./game { Game }
-import ./shouting { Word }
+import ./shouting { Extent, Word }
 import ./sight { Notch, notch_count }
 import ./hint { Hint }
 import ./street { Voice }
 import ./verdict { Verdict }
 
-pub table cry(word: Word) -> Str {
-  :left  => "Left a bit!"
-  :right => "Right a bit!"
+pub table cry(word: Word, extent: Extent) -> Str {
+  :left  | :a_bit      => "Left a bit!"
+  :right | :a_bit      => "Right a bit!"
+  :left  | :keep_going => "Keep going left!"
+  :right | :keep_going => "Keep going right!"
 }
 
 pub table direction(notch: Notch) -> Str {
@@ -49,7 +51,7 @@ pub fn advice(game: Game, picked: Int?) -> Text {
 
 pub fn hint_text(hint: Hint) -> Text {
   match hint {
-    :next(shout, shouts_left) => "Try “{cry(shout.word)}” from No. {shout.window + 1}. "
+    :next(shout, shouts_left) => "Try “{cry(shout.word, :a_bit)}” from No. {shout.window + 1}. "
       + "You can finish in {shouts_left.with_noun("shout", "shouts")}."
     :dead_end => "There's no way to clear the street from here. Undo, or restart."
   }

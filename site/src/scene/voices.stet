@@ -5,7 +5,6 @@ import ./markers { Marker }
 import ./room { room_width, room_x, room_y }
 import ../echo { Echo, relay_of }
 import ../game { Game }
-import ../shouting { Word }
 import ../street { Street, house_width, verge }
 import ../wording { cry }
 
@@ -65,19 +64,19 @@ pub view Bubbles(street: Street, echo: Echo) {
       if relay_of(street, echo.shout.window, roof) is some(relay) {
         (x, y) = feet(street, relay)
         <g class="repeat" transform="translate({x} {y - 86}) scale(0.72)">
-          <Bubble word={echo.shout.word} delay={echo.repeat_delay(street, roof)}/>
+          <Bubble echo={echo} delay={echo.repeat_delay(street, roof)}/>
         </g>
       }
     }
     <g class="first-hand" transform="translate({window_x(echo.shout.window) - 14} {room_y + 40})">
-      <Bubble word={echo.shout.word} delay={0.0}/>
+      <Bubble echo={echo} delay={0.0}/>
     </g>
   </g>
 }
 
-view Bubble(word: Word, delay: F64) {
-  <g class="bubble {word.name}" style.animation-delay="{delay}s">
+view Bubble(echo: Echo, delay: F64) {
+  <g class="bubble {echo.shout.word.name}" style.animation-delay="{delay}s">
     <path d="M -8 0 L -6 -18 H -58 q -14 0 -14 -14 v -14 q 0 -14 14 -14 H 86 q 14 0 14 14 v 14 q 0 14 -14 14 H 14 Z"/>
-    <text x="14" y="-31">{cry(word)}</text>
+    <text x="14" y="-31">{cry(echo.shout.word, echo.extent)}</text>
   </g>
 }
