@@ -16,5 +16,6 @@ p { margin: 0; color: var(--haze) }
 .good { fill: var(--signal) }
 .bad { stroke: var(--blocked); stroke-width: 7; stroke-linecap: round }
 .note { color: var(--cream) }
+.note + .note { margin-top: 0.5rem }
 .keys { margin-top: 1rem; padding-top: 1rem; border-top: 1px solid #343a78 }
-.sheet { display: grid; grid-template-columns: repeat(3, 1fr); gap: 0 2rem; margin: 0.5rem 0 0 }
+.sheet { display: grid; grid-template-columns: repeat(2, 1fr); gap: 0 2rem; margin: 0.5rem 0 0 }

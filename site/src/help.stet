@@ -43,6 +43,10 @@ pub view Help(on.close) {
       </Rule>
     </ul>
     <p class="note">
+      "“Keep going left!” or “Keep going right!”, or Shift with ← or →, repeats a shout until the "
+      "picked house has a picture. Each notch counts as a shout, and one Undo takes them all back."
+    </p>
+    <p class="note">
       "Par is the fewest shouts that will do, and earns three stars. Up to {leeway} more earns two."
     </p>
     <section class="keys wide-only" aria-label="Keys">

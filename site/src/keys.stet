@@ -1,13 +1,15 @@
 // The keyboard's shortcuts.
 import widgets/shortcuts { Command, Keys, Listener }
 import ./session
-import ./shouting { Word }
+import ./shouting { Extent, Word }
 
-pub type Move = pick(Int) | shout(Word) | undo | redo | restart | hint
+pub type Move = pick(Int) | shout(Word, Extent) | undo | redo | restart | hint
 
 pub const fixed_commands: List<Command<Move>> = [
-  Command { id: :shout(:left), label: "Shout left", keys: "left" },
-  Command { id: :shout(:right), label: "Shout right", keys: "right" },
+  Command { id: :shout(:left, :a_bit), label: "Shout left", keys: "left" },
+  Command { id: :shout(:right, :a_bit), label: "Shout right", keys: "right" },
+  Command { id: :shout(:left, :keep_going), label: "Keep going left", keys: "shift+left" },
+  Command { id: :shout(:right, :keep_going), label: "Keep going right", keys: "shift+right" },
   Command { id: :undo, label: "Undo", keys: "z" },
   Command { id: :redo, label: "Redo", keys: "y" },
   Command { id: :restart, label: "Restart", keys: "r" },
@@ -27,7 +29,7 @@ pub fn press(event: KeyEvent) {
   if event.repeat and move is not (:undo | :redo) { return }
   match move {
     :pick(window) => session.pick(window)
-    :shout(word) => session.shout(word, :a_bit)
+    :shout(word, extent) => session.shout(word, extent)
     :undo => session.step_back()
     :redo => session.step_forward()
     :restart => session.start_over()
