@@ -4,14 +4,7 @@ import { deepEqual, equal, ok } from "node:assert/strict"
 import { test } from "node:test"
 import { setTimeout as sleep } from "node:timers/promises"
 import { open_tab } from "./support/chromium.mjs"
-
-function sealed(body) {
-  const checksum = [...Buffer.from(body)].reduce((sum, byte) => (sum * 257 + byte) % 4294967291, 1)
-  return body.length.toString(16).padStart(4, "0") + checksum.toString(16).padStart(8, "0") + body
-}
-
-const code_of = (name, street) =>
-  sealed(Buffer.from(JSON.stringify([name, street])).toString("base64url"))
+import { code_of, sealed } from "./support/links.mjs"
 
 // Six Grans, each four notches from her one picture, so the solver visits every position.
 const slowest = (x = 540) => [[5404, 5404, 4404, 4404, 3404, 3404], [10_000_070 + x * 1000], []]

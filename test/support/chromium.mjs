@@ -109,6 +109,12 @@ export async function open_tab(test, address, ...scripts) {
     mouse: (type, x, y) =>
       send("Input.dispatchMouseEvent", { type, x, y, button: "left", buttons: 1, clickCount: 1 }, sessionId),
 
+    allow_motion: () => send(
+      "Emulation.setEmulatedMedia",
+      { features: [{ name: "prefers-reduced-motion", value: "no-preference" }] },
+      sessionId,
+    ),
+
     // Makes shouts that are written as in "2L 3R".
     async play(shouts) {
       for (const [door, word] of shouts.split(" ")) {

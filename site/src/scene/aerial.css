@@ -12,10 +12,10 @@
   stroke-width: 3.5;
   stroke-linecap: round;
   stroke-linejoin: round;
-  transition: rotate 0.4s cubic-bezier(0.4, 1.7, 0.5, 0.9) var(--delay);
+  transition: rotate var(--duration) cubic-bezier(0.4, 1.7, 0.5, 0.9) var(--delay);
 }
 
-.beam { animation: tune-in 0.3s calc(var(--delay) + 0.25s) backwards }
+.beam { animation: tune-in 0.3s calc(var(--delay) + var(--duration) - 0.15s) backwards }
 .beam > path { stroke-width: 3; stroke-linecap: round; stroke-dasharray: 9 9 }
 .beam > .good { stroke: var(--signal); animation: flow 0.7s linear infinite }
 .beam > .bad { stroke: var(--blocked); stroke-dasharray: 1 8 }

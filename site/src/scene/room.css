@@ -36,6 +36,10 @@
 .horn circle + circle { fill: var(--ink); stroke: none }
 
 /* With a picture, the sash comes down and the room settles in for the match. */
+.shut :is(.sash, .wallpaper, .match, .smile, .mouth, .horn) {
+  transition-delay: calc(var(--delay) + var(--duration) - 0.1s);
+}
+
 .shut .wallpaper { fill: #f6c177 }
 .shut .sash { translate: 0 0 }
 .shut .match, .shut .smile { opacity: 1 }

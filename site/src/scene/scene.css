@@ -23,6 +23,9 @@
 .house-5 { --brick: #96485a; --door: #27394f; --skin: #f0bb94; --hair: #d9b25c }
 .house-6 { --brick: #7b7658; --door: #6a3579; --skin: #dda477; --hair: #70707e }
 
+/* The usual spring would throw an aerial that has come a long way past its picture. */
+.keeps-going :global(.rods) { transition-timing-function: linear }
+
 .window { cursor: pointer; outline: none; -webkit-tap-highlight-color: transparent }
 .window[aria-disabled="true"] { cursor: not-allowed }
 .target { fill: transparent }

@@ -8,7 +8,7 @@ import ./landmarks { Landmark }
 import ./markers { markers_for }
 import ./room { Snow, room_height, room_width, room_x, room_y }
 import ./voices { Bubbles, Forecast }
-import ../echo { Echo }
+import ../echo { Echo, seconds_to_turn }
 import ../game { Game }
 import ../street { Street, house_width, verge }
 import ../wording
@@ -71,7 +71,12 @@ view Picture(game: Game, echo: Echo?, has_fireworks: Bool, front: view(Int), chi
       <Landmark obstacle={obstacle}/>
     }
     for index, house in @street.houses key index {
-      <g class="house house-{index + 1}" style.--delay="{echo?.delay(@street, index) else 0.0}s">
+      <g
+        class="house house-{index + 1}"
+        class.keeps-going={echo?.extent == :keep_going}
+        style.--delay="{echo?.delay(@street, index) else 0.0}s"
+        style.--duration="{echo?.duration(@street, index) else seconds_to_turn}s"
+      >
         <Beam game={game} house={index}/>
         <Aerial game={game} house={index}/>
         <g transform="translate({verge + index * house_width} 0)">

@@ -1,6 +1,6 @@
 // These read the drawing back, and compare it with places that were worked out by hand.
 import test_tabs { css, open_tab, role }
-import ../driving { play }
+import ../driving { keep_going, play }
 
 with test_tabs
 
@@ -45,4 +45,14 @@ test "the letters on the markers and the gloves match their colors" {
   tab.click(role(:button, "No. 1"))
   expect tab.texts(css(".house-1 .left text")) == ["L", "L"]
   expect tab.texts(css(".house-1 .right text")) == ["R", "R"]
+}
+
+test "every bubble says to keep going, and a helper who relays once says it once" {
+  // No. 2 has a picture only for the first of the seven notches.
+  tab = open_tab("/?street=4")
+  keep_going(tab, 1, "right")
+  expect tab.texts(css(".first-hand text")) == ["Keep going right!"]
+  expect tab.texts(css(".repeat text")) == ["Keep going right!"]
+  play(tab, "4L")
+  expect tab.texts(css(".first-hand text")) == ["Left a bit!"]
 }

@@ -20,6 +20,10 @@
 .bubble { opacity: 0; animation: shout 1.1s }
 .bubble path { fill: var(--color); stroke: var(--ink); stroke-width: 3; stroke-linejoin: round }
 .bubble text { fill: var(--ink); font: bold 22px var(--font-heading); text-anchor: middle }
+.bubble.keep_going text { font-size: 19px }
+
+/* A relay of the last notch starts late, and still has to be over within two seconds. */
+.repeat .keep_going { animation-duration: 0.8s }
 
 @keyframes travel {
   to { stroke-dashoffset: -9 }

@@ -75,8 +75,11 @@ pub view Bubbles(street: Street, echo: Echo) {
 }
 
 view Bubble(echo: Echo, delay: F64) {
-  <g class="bubble {echo.shout.word.name}" style.animation-delay="{delay}s">
-    <path d="M -8 0 L -6 -18 H -58 q -14 0 -14 -14 v -14 q 0 -14 14 -14 H 86 q 14 0 14 14 v 14 q 0 14 -14 14 H 14 Z"/>
-    <text x="14" y="-31">{cry(echo.shout.word, echo.extent)}</text>
+  // Longer words widen it to the right, since the first house has no room on its left.
+  live extra = if echo.extent == :keep_going { 32 } else { 0 }
+
+  <g class="bubble {echo.shout.word.name} {echo.extent.name}" style.animation-delay="{delay}s">
+    <path d="M -8 0 L -6 -18 H -58 q -14 0 -14 -14 v -14 q 0 -14 14 -14 H {86 + @extra} q 14 0 14 14 v 14 q 0 14 -14 14 H 14 Z"/>
+    <text x={14 + @extra / 2} y="-31">{cry(echo.shout.word, echo.extent)}</text>
   </g>
 }
