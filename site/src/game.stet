@@ -136,6 +136,7 @@ pub fn Game.keep_going(edit self, shout: Shout) -> List<Audience> {
   proved require @is_open(shout.window) and @street.can_receive(shout.window)
   spec window = shout.window
   spec turn = turn_for((old @street).houses[window].facing, shout.word)
+  claim terminates
   claim @street == old @street
   claim 1 <= result.size <= 7 and @shouts == old @shouts + List.filled(result.size, shout)
 
@@ -154,11 +155,39 @@ pub fn Game.keep_going(edit self, shout: Shout) -> List<Audience> {
 
   var audiences = List<Audience>()
   while @is_open(shout.window) {
+    invariant @street == old @street and audiences.size <= 7
+    invariant @shouts == old @shouts + List.filled(audiences.size, shout)
+    invariant @turns[window] == old @turns[window] + audiences.size * turn
+    invariant every notches in 0..audiences.size {
+      not @street.receives(window, (old @aim(window) + notches * turn).floor_mod(notch_count))
+    }
+
+    invariant every roof, house in @street.houses {
+      times = audiences.count(audience => audience.has(roof))
+      @turns[roof] == old @turns[roof] + times * turn_for(house.facing, shout.word)
+    }
+
+    decreases 7 - audiences.size
+
+    proof eight_notches_go_round(@street, window, old @aim(window), turn)
     audiences.push(@audience(shout.window))
     _ = @shout(shout)
   }
 
   audiences
+}
+
+proof fn eight_notches_go_round(street: Street, house: Int, from: Int, turn: Int) {
+  require street.can_receive(house) and turn.abs() == 1
+
+  claim any notches in 0..notch_count {
+    street.receives(house, (from + notches * turn).floor_mod(notch_count))
+  }
+
+  prove every aim: Notch {
+    notches = ((aim - from) * turn).floor_mod(notch_count)
+    (from + notches * turn).floor_mod(notch_count) == aim
+  }
 }
 
 // A new game in which these shouts have been tried.

@@ -113,10 +113,11 @@ pub fn Play.keep_going(edit self, word: Word) -> Echo? {
 
   // The picked house ends with a clear screen, and its aerial hasn't gone past a picture.
   claim if result is not none and old @picked is some(window) {
-    (from, to) = (old @game.turns[window], @game.turns[window])
-    start = @game.street.houses[window].start
-    @game.pictures()[window] and every turn in min(from, to) + 1..max(from, to) {
-      not @game.street.receives(window, (start + turn).floor_mod(notch_count))
+    turned = @game.turns[window] - old @game.turns[window]
+    way = if turned < 0 { -1 } else { 1 }
+    @game.pictures()[window] and every notches in 0..turned.abs() {
+      passed = (old @game.aim(window) + notches * way).floor_mod(notch_count)
+      not @game.street.receives(window, passed)
     }
   }
 

@@ -19,14 +19,16 @@ pub proof fn steps_are_taken_back(play: Play, word: Word) {
 
 // One Undo puts back the count and every aerial, however many shouts the press made.
 pub proof fn keeping_going_is_one_step(play: Play, word: Word) {
+  require play.picked is some(window) and play.game.is_open(window)
+
+  claim if with_keep_going(play, word) returns pressed and with_undo(pressed) returns undone {
+    undone.game.shouts == play.game.shouts and undone.game.aims() == play.game.aims()
+  }
+
   claim if with_keep_going(play, word) returns pressed
-      and pressed.game.shouts != play.game.shouts
-      and with_undo(pressed) returns undone {
-    undone.game.shouts == play.game.shouts
-      and undone.game.aims() == play.game.aims()
-      and if with_redo(undone) returns redone {
-        redone.game.shouts == pressed.game.shouts and redone.game.aims() == pressed.game.aims()
-      }
+      and with_undo(pressed) returns undone
+      and with_redo(undone) returns redone {
+    redone.game.shouts == pressed.game.shouts and redone.game.aims() == pressed.game.aims()
   }
 }
 
