@@ -62,7 +62,8 @@ Keep going:
 - One Undo takes back the whole press, and one Redo makes it again. It's one of Undo's 1,000 steps.
   After a break, Undo takes its shouts back one at a time.
 - The aerials are seen to go round the way that they were turned, even the long way, and the speech
-  bubbles have the new words. That's over within two seconds, and the next move needn't wait.
+  bubbles have the new words. That's over within two seconds, and the next move needn't wait. A
+  win's fanfare and fireworks go on as they do after any shout.
 - A hint never suggests it, and a held key makes just one press.
 
 A game in progress:
@@ -157,6 +158,15 @@ These hold for every street and every position.
 - The transmitter that a clear screen is said to receive is at that notch, and unblocked.
 - A line of sight is blocked just when some point of it is in a landmark's rectangle.
 
+**Keep going**
+
+- A press is taken just when an open window is picked, and otherwise changes nothing.
+- It always ends, after one to seven shouts of that word from that window, and the picked aerial
+  turns a notch for each. Those are ordinary shouts, so all of the above holds for each one.
+- It ends with the picked house's screen clear, and that aerial hasn't gone past a picture.
+- One Undo straight after a press puts back the count and every aerial, and one Redo then makes the
+  whole press again.
+
 **Pars and hints**
 
 - Every street, a night's or a built one included, can be cleared in par, and in no fewer shouts. A
@@ -174,7 +184,8 @@ These hold for every street and every position.
 - Undo straight after a shout takes it back, and Redo then makes it again. Undo straight after a
   Restart brings back any shouts that it dropped.
 - Only a shout, Undo, Redo or Restart saves a game or lists a street, and only a shout records a
-  win. Nothing else is written but the draft, the Mute setting and Forget, which only follows a yes.
+  win. Keep going counts as a shout here. Nothing else is written but the draft, the Mute setting
+  and Forget, which only follows a yes.
 - A win can't be recorded unless its shouts really clear its street, and it goes under a key that no
   other puzzle shares. Built streets share one only if they have the same houses and sky, and
   renaming one keeps its key.
@@ -220,6 +231,9 @@ writing and reading it don't panic.
 - That the page saves a game after every move and at no other time, reads the right one however you
   come back, and lists it in Streets. So are two tabs, and a storage that's full or refuses. A save
   that has been changed into another playable game can't be told from one that was played.
+- That Keep going's buttons and keys make a press, and how it's acted out. A script winds the real
+  animations through the longest press with the longest relay, and checks the way that each aerial
+  goes and when it's all over.
 - The sound. Page tests answer for the browser, with refusals, suspensions, late answers and Mute in
   any order. A script has each call of the real Web Audio throw, and measures what comes out.
 - Reading saved results in which a name is repeated.
@@ -246,10 +260,10 @@ writing and reading it don't panic.
   from 320 pixels wide. One that's under 568 pixels both ways may have to be scrolled down.
 
 The claims could share a mistake with the code, so model.tests has the game over again, with none of
-the program's rules. It's compared with lines of sight, shouts, the twelve pars, a month of nights,
-and the solver on generated streets of up to six houses.
+the program's rules. It's compared with lines of sight, shouts, Keep going, the twelve pars, a month
+of nights, and the solver on generated streets of up to six houses.
 
-Animations were checked by hand. A test counts the notes that a shout makes, but nobody has listened
+Other animations were checked by hand. A test counts the notes that a shout makes, but nobody has listened
 to them. Tests read what a screen reader is given, but nobody has tried one.
 
 ## The code

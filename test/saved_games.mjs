@@ -58,6 +58,12 @@ test("the longest game that the storage can hold comes back, and can be played o
   await tab.visit("/?street=1")
   await tab.click("Undo")
   deepEqual(await tab.score(), ["189999", "2", "0/3"])
+  await tab.click("No. 1")
+  const start = Date.now()
+  await tab.click("Keep going right!")
+  t.diagnostic(`keeping going took ${Date.now() - start} ms`)
+  deepEqual(await tab.score(), ["190004", "2", "2/3"])
+  await tab.click("Undo")
   await tab.play("2L 2L 2L")
   await tab.until(() => document.querySelectorAll(".result .lit").length === 1)
   deepEqual(tab.errors, [])
