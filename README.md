@@ -263,8 +263,8 @@ The claims could share a mistake with the code, so model.tests has the game over
 the program's rules. It's compared with lines of sight, shouts, Keep going, the twelve pars, a month
 of nights, and the solver on generated streets of up to six houses.
 
-Other animations were checked by hand. A test counts the notes that a shout makes, but nobody has listened
-to them. Tests read what a screen reader is given, but nobody has tried one.
+Other animations were checked by hand. A test counts the notes that a shout makes, but nobody has
+listened to them. Tests read what a screen reader is given, but nobody has tried one.
 
 ## The code
 
