@@ -1,0 +1,59 @@
+# Reviews
+
+## 2027-01-09, at 3f7e0e4
+
+I found two small faults in the drawing, and none in the rules, the scores or what's saved. "2L" is
+"Left a bit!" from No. 2. A small letter keeps going, so "5r" is "Keep going right!" from No. 5.
+
+### What I tried
+
+All of it was on the built site in Chromium. I didn't listen to the sound or try a screen reader.
+
+- About 10,000 random picks, shouts, Keep goings, Undos, Redos, Restarts, hints and reloads, on 201
+  random built streets. The aerials, windows, count, par, hint and best always matched a model that
+  I wrote separately. Another 104 links to streets with no par were all refused.
+- The presses of the ticket's cases 1, 2, 4, 5 and 6, a double tap, held keys, keys behind a dialog,
+  and 1,100 moves followed by Undo to its limit. I also filmed presses, and moves made during one.
+- Two tabs, Back to a page that the browser kept, and a storage that's full or refuses.
+- Odd addresses, the ends of the calendar, names with markup, emoji and right-to-left text, Undo in
+  the middle of a drag, and replacing the draft and getting it back.
+- Sixteen pages at twenty sizes of window, from 320 by 568 and 568 by 320.
+
+### Bugs
+
+1. **After a refused link, the Keep going buttons don't fit a short window.**
+   - Input: with nothing saved, open `?built=x` in a window of 568 by 320.
+   - Right: all the controls are in view. The ticket says that they fit a short window, and
+     README.md allows scrolling only in one that's under 568 pixels both ways.
+   - Seen: the bottom 8 pixels of both buttons are out of view, and the page scrolls by 16. At 568
+     by 512 it's 4 and 13. The buttons can still be pressed, and `?street=1` fits both windows.
+
+2. **Two notches can be drawn less than 25 degrees apart.**
+   - Input: look at No. 2's dial at
+     `?built=003c0445fcf7WyJEaWFsIixbWzQwNCw0MDQsNDA0XSxbMTUwMDkwLDEwNDIwMDkwXSxbXV1d`. It has
+     three houses, and lamps at 150, 90 and 420, 90.
+   - Right: README.md says that notches which would come within 25 degrees are drawn that far apart.
+   - Seen: the up notch is 23.2 degrees from the green one on each side. Play isn't affected.
+
+### For the owner to decide
+
+I saw each of these. No rule forbids them, but they could hurt or puzzle a player.
+
+1. **Should "Change this street" ask before it replaces the draft?** Build a five-house draft, open
+   a friend's link and win it. "Change this street" has the focus, where "Next street" usually is,
+   so Enter replaces the draft with no warning. Undo brings it back, but after a reload it's gone
+   for good.
+2. **Should games be dropped for a win that still won't fit?** Shout 1R on street 3 and 1L on
+   street 4, fill the rest of the storage with other data, and win the first draft by 2l. Both games
+   are deleted, and the win isn't saved either. The page says only that changes couldn't be saved.
+3. **Should the page say when a game can't be saved?** On street 12, shout 2R 1L, fill the storage
+   and shout 4L. Nothing is said, and a reload gives Shouts 0. A win or a draft gets a warning.
+4. **Should Streets list an earlier night's game?** Shout once on yesterday's night. The game is
+   kept, but Streets doesn't show it. So a game that's left over midnight is found only by its
+   address, or by winning tonight's and choosing "The night before".
+5. **May the drawn aerial swing past its picture?** On street 12, make 5r, Undo and Redo. The Redo
+   draws it 28 degrees past the green notch, which is over half a notch, before it settles.
+6. **Should a quick second press show both turns?** On street 12, make 5r and, half a second later,
+   6l. No. 5 is turned six notches clockwise and three back, but is seen only to go clockwise.
+7. **Should speech bubbles show with reduced motion?** With that setting, 5r on street 12 shows
+   none.
