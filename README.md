@@ -144,7 +144,9 @@ Sound:
 
 ## What's proved
 
-These hold for every street and every position.
+These hold for every street and every position. They're about the game's rules, and the text that it
+gives the browser to save. The buttons and keys, the drawing, and what the browser really keeps are
+only tested.
 
 **Shouts and screens**
 
@@ -163,7 +165,7 @@ These hold for every street and every position.
 - A press is taken just when an open window is picked, and otherwise changes nothing.
 - It always ends, after one to seven shouts of that word from that window, and the picked aerial
   turns a notch for each. Those are ordinary shouts, so all of the above holds for each one.
-- It ends with the picked house's screen clear, and that aerial hasn't gone past a picture.
+- It ends at the first notch that gives the picked house a picture.
 - One Undo straight after a press puts back the count and every aerial, and one Redo then makes the
   whole press again.
 
@@ -176,37 +178,39 @@ These hold for every street and every position.
   when there's none.
 - The solver always ends, and can't panic unless the browser runs out of memory or stack.
 
-**Whatever a handler does**
+**Undo, Restart and saving**
 
 - A new or restarted game has no shouts, and every aerial at its start.
-- After any Undo, Redo, Restart or change of street, the game is a game of the puzzle that the page
-  has open, and its aerials are where its shouts put them.
+- After any Undo, Redo, Restart or change of street, the game belongs to the street that's open, and
+  its aerials are where its shouts put them.
 - Undo straight after a shout takes it back, and Redo then makes it again. Undo straight after a
   Restart brings back any shouts that it dropped.
 - Only a shout, Undo, Redo or Restart saves a game or lists a street, and only a shout records a
-  win. Keep going counts as a shout here. Nothing else is written but the draft, the Mute setting
-  and Forget, which only follows a yes.
-- A win can't be recorded unless its shouts really clear its street, and it goes under a key that no
-  other puzzle shares. Built streets share one only if they have the same houses and sky, and
-  renaming one keeps its key.
+  win. Keep going counts as a shout here.
+- Otherwise, the game changes what's saved only for the draft, for Mute and for Forget, which only
+  follows a yes.
+- A win can't be recorded unless its shouts really clear its street.
+- Each puzzle's best and game are saved under a key of its own. Two built streets share a key only
+  if they have the same houses and sky, and renaming one keeps its key.
 
 **Games in progress**
 
-- The text that's written for a game in progress opens with the same shouts and aerials. A game
-  that's won, or has no shouts, has no text, and its street opens afresh.
-- Whatever the text, a street opens either with all the shouts that it lists or with none. It has
-  them just when they can all be made there and don't win, so no saved game opens as a win.
+- A saved game opens with the same shouts and aerials. A game that's won, or has no shouts, isn't
+  saved, and its street opens afresh.
+- However a saved game is damaged, its street opens with all the shouts that it lists, or with none.
+  They're taken just when they can all be made there and don't win.
 - A street opens with no window picked and no hint.
-- Saving a game writes only that game's text, or removes it, under a name that neither the results
-  nor another puzzle's game has.
+- Saving a game can't touch the results or another puzzle's game. Saving a win can drop other games,
+  and it's only tested that it does so just when the storage is full.
 
 **Results**
 
-- Stars follow par as above, and a saved number that's under par is never given as a best.
+- Stars follow par as above.
+- A saved number that's under par is never given as a best. The proof leaves out the list of built
+  streets.
 - Recording a win leaves the better of it and the old best, and changes no other puzzle's result.
-- The text that's written for the results reads back with all of them. If some entries aren't counts
-  of shouts, but the text is still a JSON table of results with no name repeated, every entry that
-  is a count is kept.
+- Saved results all read back. If some are damaged the others are kept, as long as the whole is
+  still a JSON table with no name repeated.
 - Forgetting a built street removes its result, and no other puzzle's.
 - A street's number or a night's date, once written out, reads back as that puzzle.
 
@@ -214,14 +218,13 @@ These hold for every street and every position.
 
 - No edit, link or saved text can give a draft whose houses or sky break the limits. A name's limits
   are checked each time that one is set.
-- A verdict is the first of the four that's true of the street as it stands, even if the last search
-  was of another. A draft that has a par can be played, at that par.
-- A draft's code reads back as that very draft, name included, and a code that opens is exactly the
-  code of the draft that it opens.
+- A verdict is the first of the four that's true of the draft as it stands, and never an earlier
+  draft's. A draft that has a par can be played, at that par.
+- A link's code, the part after `?built=`, reads back as the very draft that it was made from, name
+  included. No other code reads as that draft.
 - A code that's cut short, or has any one byte changed, is refused.
 
-The proofs stop at values. They don't say what's drawn, or what the browser stores. Those that
-mention a night assume that the search for its street ends, and those about a code assume that
+The proofs about a night assume that the search for its street ends. Those about a code assume that
 writing and reading it don't panic.
 
 ## What's only tested
