@@ -57,3 +57,68 @@ I saw each of these. No rule forbids them, but they could hurt or puzzle a playe
    6l. No. 5 is turned six notches clockwise and three back, but is seen only to go clockwise.
 7. **Should speech bubbles show with reduced motion?** With that setting, 5r on street 12 shows
    none.
+
+## 2027-01-09, a second review, at d2d6947
+
+I looked where the review above didn't, and didn't repeat its findings. I found one bug that stops
+play in a small window, and two slight ones. None is in the rules, the scores or what's saved.
+
+### What I tried
+
+All of it was on the built site in Chromium. I didn't try a real phone or a screen reader.
+
+- About 2,000 random edits, Undos, Redos and reloads in the builder. The saved draft, settings,
+  green notches and verdict always matched a model that I wrote separately.
+- Emulated touch: drags with one finger and two, a cancelled drag, and double taps. Also typing in
+  a full name, Japanese input, held Enter, Caps Lock, and French and Russian keyboards.
+- Going offline, a site in a subfolder, a new release under an open tab, Back to a draft that
+  another tab had changed, a full storage that's then freed, and a browser that's killed.
+- Four time zones and languages, over 1,400 nights, and the slowest street on a slowed processor.
+- Windows under 568 pixels both ways, large text, forced colors, and the accessibility tree.
+- About 5,500 L and R markers on the twelve streets. Each was nearest to its own dial and notch.
+- The sound, measured but not heard. The longest press and a burst of presses don't clip.
+
+### Bugs
+
+1. **In a narrow window that's wider than it's tall, the street is too small to play.**
+   - Input: open `?street=12` in a window of 360 by 340, about half of a phone's split screen. Or
+     try 320 by 256, which is a screen of 1280 by 1024 at 400% zoom.
+   - Right: the street can be read and its houses tapped. README.md says that the page fits windows
+     from 320 pixels wide, and that one this small may only have to be scrolled down. At 360 by 361
+     it does that, and the street is 360 pixels wide.
+   - Seen: the whole street is 48 pixels wide, in the bottom left corner, with houses of 8 and
+     dials of 5. At 320 by 256 the whole street is 8 pixels wide, and at 412 by 400 it's 100.
+     No scrolling helps.
+   - Also: `?builder` at 320 by 300 scrolls sideways, with Play running off the right edge.
+
+2. **In the builder, a key that's held on a list makes several steps of Undo.**
+   - Input: in the first draft, focus "Aerial starts" and hold ↓ until it goes from "Pointing down
+     and right" to "Pointing up and left". Press Undo.
+   - Right: "Pointing down and right". README.md says that a held key is one step.
+   - Seen: "Pointing left". It takes four Undos to get back.
+
+3. **Forget's question cuts off a long name.**
+   - Input: at 320 pixels wide, name the first draft "Llanfairpwllgwyngyllgogerychwy". Play it,
+     shout 2L, and choose Forget in Streets.
+   - Right: the name wraps, as it does in Streets. It's within the 30 characters, and README.md says
+     that the page fits from 320 pixels.
+   - Seen: the name's end is out of view, and the question scrolls sideways by 68 pixels. Its
+     buttons still work.
+
+### For the owner to decide
+
+I saw each of these. No rule forbids them, but they could hurt a player.
+
+1. **Should a win outlast a browser that's killed?** Shout 2R on street 12, and seven seconds later
+   win street 1. Twenty seconds after that, kill Chromium and start it again. The win is gone.
+   Stet's guide says that a minute of saves can go this way, and README.md doesn't mention it.
+2. **Should another tab be able to wipe out the draft that's on show?** Add two houses and a blimp
+   in the builder. In a second tab, choose "Change this street" on street 3, and close that tab. The
+   first now shows Earshot Terrace with Undo disabled, so the draft is gone for good. README.md
+   gives this rule, and it's another way to the loss in the first review's question 1.
+3. **Should a slow double tap get past Forget's question?** At 390 by 664, the red Forget can come
+   up under the finger that tapped Forget in Streets. A second tap 0.35 seconds later removes the
+   street, its best and its game. One after 0.2 seconds is ignored.
+4. **Should the controls fit with larger text?** With the browser's text at 24 pixels and a window
+   390 wide, most of Hint is off the right edge, and the page scrolls sideways. So it does with text
+   of 20 pixels in a window 320 wide.
