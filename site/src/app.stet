@@ -14,6 +14,7 @@ import ./scene/scene { Scene }
 import ./session
 import ./sound
 import ./speaker { Speaker, WebAudio }
+import ./workshop { Workshop }
 
 const config = site.Config { base: "./" }
 
@@ -32,6 +33,14 @@ claim never uses Storage.set except [
 
 claim never uses saved.record_win except [session.shout]
 claim before saved.forget(_) { dialog.confirm returned true }
+
+// A copy replaces the draft only after a yes, or when there's nothing to lose. No edit can make
+// one, and a workshop starts afresh only from what's saved.
+claim before Workshop.replace(bench, incoming) {
+  not bench.would_lose_work(incoming) or dialog.confirm returned true
+}
+
+claim never uses Workshop.new except [drafting.reopened]
 
 claim never uses saved.keep_game except [
   session.shout,

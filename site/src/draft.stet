@@ -33,7 +33,6 @@ pub type Edit =
   | add_landmark(Landmark)
   | move(piece: Piece, x: Int, y: Int)
   | remove(Piece)
-  | replace(Draft)
 
 // Returns none if the name or the street breaks the limits.
 pub fn Draft.of(name: Str, take street: Street) -> Draft? {
@@ -76,7 +75,7 @@ pub fn Draft.place_of(self, piece: Piece) -> Point? {
 pub fn Draft.allows(self, change: Edit) -> Bool {
   Street { houses, transmitters, obstacles } = @street
   match change {
-    :rename(_) | :replace(_) => true
+    :rename(_) => true
     :add_house => houses.size < max_houses
     :remove_house => houses.size > 1
     :set_facing(house, _) | :set_voice(house, _) | :set_start(house, _) => house < houses.size
@@ -92,7 +91,7 @@ pub fn Draft.allows(self, change: Edit) -> Bool {
 pub fn Draft.apply(edit self, change: Edit) {
   claim if not old @allows(change) { identical(self, old self) }
   claim if change is :rename(_) { @street == old @street }
-  claim if change is not (:rename(_) | :replace(_)) { @name == old @name }
+  claim if change is not :rename(_) { @name == old @name }
 
   if not @allows(change) { return }
   width = @street.width()
@@ -122,7 +121,6 @@ pub fn Draft.apply(edit self, change: Edit) {
     }
     :remove(:transmitter(index)) => _ = @street.transmitters.remove(index)
     :remove(:landmark(index)) => _ = @street.obstacles.remove(index)
-    :replace(other) => self = other
   }
 }
 

@@ -50,7 +50,9 @@ pub fn step_forward() {
 }
 
 pub fn change_street(level: Level) {
-  make(:replace(Draft.of(level.name, level.street) else panic("{level.name} breaks the limits")))
+  incoming = Draft.of(level.name, level.street) else panic("{level.name} breaks the limits")
+  @workshop.replace(incoming)
+  keep_draft()
   router.push(address)
 }
 

@@ -39,7 +39,7 @@ pub fn tweaked(tweaks: [Tweak]) -> Draft {
   for tweak in tweaks {
     pieces = draft.pieces()
     match tweak {
-      :copy_street(number) => draft.apply(:replace(copy_of(number)))
+      :copy_street(number) => draft = copy_of(number)
       :rename(text) => draft.apply(:rename(text))
       :add_house => draft.apply(:add_house)
       :remove_house => draft.apply(:remove_house)

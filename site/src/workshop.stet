@@ -1,6 +1,7 @@
 // The draft, with this visit's Undo and Redo.
 import extra/undo
 import ./draft { Draft, Edit }
+import ./link
 
 pub type Workshop {
   pub readonly draft: Draft,
@@ -33,6 +34,30 @@ pub fn Workshop.add_to_step(edit self, change: Edit) {
 
   if @before_step is none { @before_step = @draft }
   @draft.apply(change)
+}
+
+// Copies another street over the draft, as one step.
+pub fn Workshop.replace(edit self, take incoming: Draft) {
+  @finish_step()
+  @before_step = replace(edit @draft, incoming)
+  @finish_step()
+}
+
+// Nobody can see the spaces round a name, or the order in which landmarks were added, so those
+// aren't work to lose.
+pub fn Workshop.would_lose_work(self, incoming: Draft) -> Bool {
+  claim if @draft == Draft.first() or @draft == incoming { not result }
+  claim result or any other in [Draft.first(), incoming] {
+    @draft.title() == other.title() and link.is_same_street(@draft.street, other.street)
+  }
+
+  not is_alike(@draft, Draft.first()) and not is_alike(@draft, incoming)
+}
+
+fn is_alike(a: Draft, b: Draft) -> Bool {
+  if a.title() != b.title() or link.fingerprint(a) != link.fingerprint(b) { return false }
+  proof link.fingerprints_differ(a, b)
+  true
 }
 
 // A step that ends where it began is nothing to undo.

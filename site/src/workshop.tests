@@ -1,4 +1,4 @@
-import ./samples { copy_of }
+import ./samples { copy_of, tweaked }
 
 type Across = Int where 58 <= it <= 62
 type Step = add_house | remove_house | copy_street | drag(List<Across>) | undo | redo
@@ -8,15 +8,14 @@ test "Undo and Redo go as a plain list of drafts says" (steps: List<Step>) {
   for step in steps {
     var next = copy line[at]
     match step {
-      :add_house | :remove_house | :copy_street => {
-        change = match step {
-          :add_house => Edit.add_house
-          :remove_house => Edit.remove_house
-          else => Edit.replace(copy_of(12))
-        }
-
+      :add_house | :remove_house => {
+        change = if step is :add_house { Edit.add_house } else { Edit.remove_house }
         workshop.make(change)
         next.apply(change)
+      }
+      :copy_street => {
+        workshop.replace(copy_of(12))
+        next = copy_of(12)
       }
       :drag(path) => {
         // It's left unfinished, for whatever comes next to finish.
@@ -50,4 +49,28 @@ test "Undo goes back over every edit, however many there were" {
   for count in 0..1500 { workshop.make(:rename("{count}")) }
   for _ in 0..1500 { workshop.undo() }
   expect workshop.draft == Draft.first()
+}
+
+test "a copy loses work if the name, a house or the sky differs, but not for spaces or order" {
+  incoming = tweaked([:rename("Mine"), :add_landmark(:blimp), :add_landmark(:church)])
+  var workshop = Workshop(incoming)
+  workshop.make(:rename(" Mine "))
+  expect not workshop.would_lose_work(incoming)
+
+  // The blimp is taken away and put back, so it's now after the church.
+  place = incoming.place_of(:landmark(0)) else panic("there's no blimp")
+  for change in [Edit.remove(:landmark(0)), :add_landmark(:blimp)] { workshop.make(change) }
+  workshop.make(:move(:landmark(1), place.x, place.y))
+  expect workshop.draft.street != incoming.street and not workshop.would_lose_work(incoming)
+
+  workshop.make(each(Edit.rename("mine"), :set_start(2, 7), :move(:landmark(0), 1, 0)))
+  expect workshop.would_lose_work(incoming)
+}
+
+test "the first draft is work to lose once it has a name of its own, or any other edit" {
+  var workshop = Workshop(Draft.first())
+  workshop.make(each(Edit.rename("Mine"), :add_house, :add_transmitter))
+  expect workshop.would_lose_work(copy_of(1))
+  workshop.undo()
+  expect not workshop.would_lose_work(copy_of(1))
 }
