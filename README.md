@@ -91,6 +91,11 @@ Building:
 
 - There's one draft, at first a copy of street 1 named "My street". "Build a street", in Streets,
   opens it. "Change this street" copies the puzzle on show over it, at its start and with its name.
+- That first asks "Replace your draft “NAME”?", about the draft as it is now, whichever tab made it.
+  Cancel has the focus, and it, Escape and Back change nothing. If another tab renames the draft
+  meanwhile, the question is asked afresh with the new name.
+- There's no question if the draft has the name, houses and sky of the first one, or of the puzzle
+  on show. Names are compared as they're shown, and landmarks in any order.
 - Houses are added and removed at the right. A new one faces away, with an ordinary voice and its
   aerial up. Removing one moves whatever is then past the limits back to the nearest place inside.
 - Transmitters and landmarks are dragged, or moved by their arrow buttons or the arrow keys, which

@@ -127,6 +127,8 @@ test("a builder that the browser kept for Back has the draft that was left last"
   await tab.run(() => { window.is_first_page = true })
   await tab.visit("/?street=5")
   await tab.click("Change this street")
+  await sleep(1000)
+  await tab.click("Replace")
   await tab.until(has_verdict, "Par 4")
   await tab.run(() => history.go(-2))
   await tab.until(() => window.is_first_page)

@@ -1,6 +1,7 @@
 // The builder's state, and the handlers that change it. None of them touches a game or a result.
 import router
 import storage
+import widgets/dialog
 import widgets/shortcuts { Command, Listener }
 import ./draft { Draft, Edit }
 import ./level { Level }
@@ -49,8 +50,32 @@ pub fn step_forward() {
   keep_draft()
 }
 
+// The copy that's waiting for a yes.
+var offered: Draft? = none
+
 pub fn change_street(level: Level) {
   incoming = Draft.of(level.name, level.street) else panic("{level.name} breaks the limits")
+
+  // A tab that was asleep may not have heard of another's edit.
+  @slot.read_again()
+  if @workshop.would_lose_work(incoming) { @offered = incoming } else { build_on(incoming) }
+}
+
+// A yes is for the draft that the question names, so if another tab changes that, it asks afresh.
+task ask_to_replace {
+  run while @offered is not none
+  restart on @draft.title()
+
+  name = @draft.title()
+  is_sure =
+    await dialog.confirm("Replace your draft “{name}”?", accept: "Replace", is_destructive: true)
+
+  @slot.read_again()
+  if is_sure and @draft.title() != name { return }
+  if @offered.take() is some(incoming) and is_sure { build_on(incoming) }
+}
+
+fn build_on(take incoming: Draft) {
   @workshop.replace(incoming)
   keep_draft()
   router.push(address)

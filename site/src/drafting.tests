@@ -1,7 +1,8 @@
+import json
 import test_tabs { BrowserTab, css, open_tab, wait }
 import ./built { address_of }
-import ./driving { open_builder, play, score, verdict }
-import ./samples { grans_street }
+import ./driving { choose, open_builder, play, say_yes, score, verdict }
+import ./samples { copy_of, grans_street }
 
 with test_tabs
 
@@ -20,9 +21,8 @@ fn five_house_builder() -> BrowserTab {
   tab
 }
 
-fn say_replace(tab: BrowserTab) {
-  wait(1s)
-  tab.click("Replace")
+fn save_elsewhere(tab: BrowserTab, draft: Draft, is_heard: Bool = true) {
+  tab.store(:local, "left-a-bit.draft", json.encode(link.code_of(draft)), is_heard: is_heard)
 }
 
 test "Change this street asks first, Cancel changes nothing, and Undo takes back a Replace" {
@@ -40,7 +40,7 @@ test "Change this street asks first, Cancel changes nothing, and Undo takes back
   expect houses(tab) == 5
   tab.back()
   tab.click(change_this)
-  say_replace(tab)
+  say_yes(tab)
   expect tab.texts(css("header h2")) == ["Earshot Terrace"]
   expect houses(tab) == 4 and verdict(tab) == "Par 3"
   tab.click("Undo")
@@ -81,4 +81,68 @@ test "a second tab asks about the draft that the first has made, and Cancel leav
   expect houses(tab) == 5
   tab.click("Undo")
   expect houses(tab) == 4
+  other.click(change_this)
+  say_yes(other)
+  expect tab.value("Name") == "Earshot Terrace"
+  other.click("Undo")
+  expect tab.value("Name") == "My street" and houses(tab) == 4
+}
+
+test "a tab that missed another's edit still asks, and its Undo brings that draft back" {
+  tab = open_tab("/?street=3")
+  save_elsewhere(tab, copy_of(12), is_heard: false)
+  tab.click(change_this)
+  expect is_asking_about(tab, "Cup Final Way")
+  say_yes(tab)
+  tab.click("Undo")
+  expect houses(tab) == 6
+}
+
+test "a yes is never taken for a draft that the question didn't name" {
+  tab = five_house_builder()
+  tab.visit("/?street=3")
+  tab.click(change_this)
+  is_heard = each(true, false)
+  save_elsewhere(tab, copy_of(12), is_heard: is_heard)
+  if not is_heard { say_yes(tab) }
+  expect is_asking_about(tab, "Cup Final Way") and tab.is_focused("Cancel")
+  expect tab.texts(css("#notices")).all(text => text.is_blank())
+  say_yes(tab)
+  expect houses(tab) == 4
+  tab.click("Undo")
+  expect houses(tab) == 6
+}
+
+test "nothing is replaced unasked when another tab changes the draft under the question" {
+  tab = five_house_builder()
+  other = open_tab("/?street=3")
+  other.click(change_this)
+  save_elsewhere(tab, each(Draft.first(), copy_of(3)))
+  wait(1s)
+  expect other.address() == "/?street=3" and other.is_focused("Cancel")
+}
+
+test "a draft that the browser wouldn't store is asked about too" {
+  tab = open_tab("/?street=3")
+  tab.set_storage_full(true)
+  open_builder(tab)
+  tab.type("Name", "Unsaved")
+  tab.back()
+  tab.click(change_this)
+  expect is_asking_about(tab, "Unsaved")
+  say_yes(tab)
+  tab.click("Undo")
+  expect tab.value("Name") == "Unsaved"
+}
+
+test "Back declines the question, and a result that comes up behind it leaves Cancel the focus" {
+  set_time_limit(120s)
+  tab = five_house_builder()
+  choose(tab, "Kick-off Close")
+  play(tab, "2L 2L")
+  tab.click(change_this)
+  wait(2s)
+  expect tab.is_focused("Cancel")
+  tab.back()
+  expect tab.count(css("dialog")) == 0 and houses(tab) == 5
 }

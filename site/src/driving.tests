@@ -1,5 +1,5 @@
 // Steps and questions that the page tests share.
-import test_tabs { BrowserTab, becomes_true, css, role }
+import test_tabs { BrowserTab, becomes_true, css, role, wait }
 
 // Makes shouts that are written as in "2L 3R": a door number, and then left or right.
 pub fn play(tab: BrowserTab, shouts: Str) {
@@ -39,6 +39,12 @@ pub fn built_listed(tab: BrowserTab) -> List<Text> {
 }
 
 pub fn open_builder(tab: BrowserTab) { choose(tab, "Build a street") }
+
+// Reads the question that's up, and agrees.
+pub fn say_yes(tab: BrowserTab) {
+  wait(1s)
+  tab.click(css("dialog.confirm .danger"))
+}
 
 // Changes one of a house's settings in the builder.
 pub fn set_house(tab: BrowserTab, number: Int, setting: Str, choice: Str) {

@@ -1,7 +1,7 @@
 import test_tabs { BrowserTab, css, open_tab, role, wait }
 import ../driving {
-  advice, built_listed, choose, games_listed, houses_with, open_builder, play, score, set_house,
-  verdict,
+  advice, built_listed, choose, games_listed, houses_with, open_builder, play, say_yes, score,
+  set_house, verdict,
 }
 
 with test_tabs
@@ -52,6 +52,7 @@ test "Undo goes back over a removed house, and over the copying of a street" {
   expect verdict(tab) == "Par 4" and title(tab) == "Contrary Row"
   choose(tab, "Cup Final Way")
   tab.click(change_this)
+  say_yes(tab)
   expect verdict(tab) == "Par 9" and tab.is_disabled("Add a house") and tab.is_disabled("Add Blimp")
   tab.click("Remove the last")
   expect verdict(tab) == "Par 8"
