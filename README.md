@@ -138,6 +138,9 @@ A built street:
 - Forget asks first, and removes that street's entry, best and game. If it's on show, it starts
   afresh. Another tab that has it open keeps its own game, and lists it again if it saves that.
 
+For its first 0.6 seconds, Forget's or Replace's question ignores a tap or a click on its yes, and
+stays open. Cancel and the keyboard work at once.
+
 Sound:
 
 - Nothing that the sound does can stop or change a game, and a muted page is silent.

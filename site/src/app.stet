@@ -8,6 +8,7 @@ import ./directory { Directory }
 import ./drafting
 import ./help { Help }
 import ./keys
+import ./question { Questions }
 import ./result { Result }
 import ./saved
 import ./scene/scene { Scene }
@@ -33,6 +34,9 @@ claim never uses Storage.set except [
 
 claim never uses saved.record_win except [session.shout]
 claim before saved.forget(_) { dialog.confirm returned true }
+
+// Every question is one that ignores a hasty yes.
+claim never uses dialog.confirm except [question.ask]
 
 // A copy replaces the draft only after a yes, or when there's nothing to lose. No edit can make
 // one, and a workshop starts afresh only from what's saved.
@@ -73,7 +77,7 @@ view Page() {
     if session.is_building { <Builder/> } else { <Playing/> }
     if @popup == :directory { <Directory on.close={@popup = none}/> }
     if @popup == :help { <Help on.close={@popup = none}/> }
-    <dialog.ConfirmDialog/>
+    <Questions/>
   </main>
 }
 

@@ -1,7 +1,6 @@
 // The list of streets, with the stars won on each.
 import icons { Icon }
 import storage
-import widgets/dialog
 import ./built { address_of, built_key }
 import ./draft { Draft }
 import ./drafting
@@ -10,6 +9,7 @@ import ./listing { Listing }
 import ./popup { Popup }
 import ./progress { stars_for }
 import ./puzzle { Puzzle }
+import ./question
 import ./saved
 import ./session
 import ./stars { StarRow }
@@ -75,11 +75,10 @@ view BuiltStreets(on.choose) {
   action ask_to_forget(draft: Draft) {
     skip if running
 
-    is_sure = await dialog.confirm(
+    is_sure = await question.ask(
       "Forget “{draft.title()}”?",
+      "Forget",
       detail: "Its best and its game go too. Its link will still open it.",
-      accept: "Forget",
-      is_destructive: true,
     )
 
     if not is_sure { return }

@@ -1,11 +1,11 @@
 // The builder's state, and the handlers that change it. None of them touches a game or a result.
 import router
 import storage
-import widgets/dialog
 import widgets/shortcuts { Command, Listener }
 import ./draft { Draft, Edit }
 import ./level { Level }
 import ./link
+import ./question
 import ./workshop { Workshop }
 
 pub const address: Href = "?builder"
@@ -67,9 +67,7 @@ task ask_to_replace {
   restart on @draft.title()
 
   name = @draft.title()
-  is_sure =
-    await dialog.confirm("Replace your draft “{name}”?", accept: "Replace", is_destructive: true)
-
+  is_sure = await question.ask("Replace your draft “{name}”?", "Replace")
   @slot.read_again()
   if is_sure and @draft.title() != name { return }
   if @offered.take() is some(incoming) and is_sure { build_on(incoming) }

@@ -1,6 +1,6 @@
 import test_tabs { BrowserTab, css, open_tab, role, wait }
 import ./built { address_of }
-import ./driving { built_listed, choose, games_listed, play, score }
+import ./driving { built_listed, choose, games_listed, play, say_yes, score }
 import ./samples { grans_street }
 
 with test_tabs
@@ -19,7 +19,7 @@ fn shout_on(tab: BrowserTab, draft: Draft, shouts: Str) {
 
 fn forget(tab: BrowserTab, name: Str) {
   tab.click("Forget {name}")
-  tab.click(css("dialog.confirm .danger"))
+  say_yes(tab)
 }
 
 test "a built street is listed once it's been shouted on, under the name that it had then" {
