@@ -1,9 +1,27 @@
 #!/usr/bin/env node
 // Tries saved games on what only a real browser has: pages that it keeps for Back, and a storage
 // that fills up.
-import { deepEqual, equal } from "node:assert/strict"
+import { deepEqual, equal, match } from "node:assert/strict"
 import { test } from "node:test"
 import { open_tab } from "./support/chromium.mjs"
+import { code_of } from "./support/links.mjs"
+
+const first_draft = `/?built=${code_of("My street", [[13404, 13392, 12404], [10490070], []])}`
+
+// Fills the storage with other data, until there's room for just this many more characters.
+function fill_up(room) {
+  let text = ""
+  for (let size = 1 << 22; size > 0; size >>= 1) {
+    try {
+      localStorage.setItem("other", text + "x".repeat(size))
+      text += "x".repeat(size)
+    } catch {}
+  }
+
+  localStorage.setItem("other", text.slice(room))
+}
+
+const alerts = tab => tab.texts("[role=alert]:not(:empty)")
 
 test("a page that the browser kept for Back has the game that was left last", async t => {
   const tab = await open_tab(t, "/?street=3")
@@ -37,12 +55,27 @@ test("saved games that fill the storage make way for a win, as far as it needs",
 
   const before = await tab.run(count_games)
   await tab.play("2L 2L")
-  deepEqual(await tab.texts("[role=alert]:not(:empty)"), [])
+  deepEqual(await alerts(tab), [])
   await tab.visit("/?street=1")
   await tab.click("Streets")
   equal((await tab.texts("li small"))[0], "Par 2, best 2")
   equal(await tab.run(count_games), before - 1)
   equal(await tab.run(() => localStorage.getItem("another site's").length), 1000)
+})
+
+test("a win that won't fit, even in place of the games, leaves them as they were", async t => {
+  const tab = await open_tab(t, "/?street=3")
+  await tab.play("1R")
+  await tab.visit("/?street=4")
+  await tab.play("1L")
+  await tab.visit(first_draft)
+  await tab.run(fill_up, 0)
+  await tab.play("2L 2L")
+  match((await alerts(tab)).join(), /couldn.t be saved/)
+  for (const number of [3, 4]) {
+    await tab.visit(`/?street=${number}`)
+    equal((await tab.score())[0], "1")
+  }
 })
 
 test("the longest game that the storage can hold comes back, and can be played on", async t => {
