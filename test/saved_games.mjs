@@ -1,7 +1,7 @@
 #!/usr/bin/env node
 // Tries saved games on what only a real browser has: pages that it keeps for Back, and a storage
 // that fills up.
-import { deepEqual, equal, match } from "node:assert/strict"
+import { deepEqual, equal, match, ok } from "node:assert/strict"
 import { test } from "node:test"
 import { open_tab } from "./support/chromium.mjs"
 import { code_of } from "./support/links.mjs"
@@ -77,6 +77,41 @@ test("a win that won't fit, even in place of the games, leaves them as they were
     equal((await tab.score())[0], "1")
   }
 })
+
+// A win may take one write or several, and the room may run out at any of them.
+for (const [name, address, results] of [
+  ["a built street", first_draft, `{"best":{"street-2":2}}`],
+  ["a street, with unreadable results to put aside", "/?street=1", "?".repeat(250)],
+  ["a built street, with unreadable results to put aside", first_draft, "?".repeat(60)],
+]) {
+  test(`whatever the room, a win is saved, or costs no game and says so: ${name}`, async t => {
+    const game = `{"shouts":[{"window":0,"word":"right"}]}`
+    const games = { "left-a-bit.game.street-3": game, "left-a-bit.game.street-5": game }
+    const tab = await open_tab(t, address)
+    const outcomes = new Set()
+    for (let room = 0; room <= 400; room += 40) {
+      await tab.run(saved => {
+        localStorage.clear()
+        Object.assign(localStorage, saved)
+      }, { ...games, "left-a-bit.progress": results })
+
+      await tab.visit(`${address}&room=${room}`)
+      await tab.run(fill_up, room)
+      await tab.play("2L 2L")
+      const saved = await tab.run(() => ({ ...localStorage, other: "" }))
+      const is_saved = /"(street-1|player-built-.*)":2/.test(saved["left-a-bit.progress"])
+        && (address !== first_draft || Object.keys(saved).some(key => key.includes(".listed.")))
+      const where = `with room for ${room}: ${JSON.stringify(saved)}`
+      outcomes.add(is_saved)
+      ok(is_saved || Object.keys(games).every(key => saved[key] === game), `a game went ${where}`)
+      equal(/couldn.t be saved/.test(await alerts(tab)), !is_saved, `the notice is wrong ${where}`)
+      ok(JSON.stringify(saved).includes(results[0] === "?" ? results : "street-2"), where)
+    }
+
+    equal(outcomes.size, 2)
+    deepEqual(tab.errors, [])
+  })
+}
 
 test("the longest game that the storage can hold comes back, and can be played on", async t => {
   const tab = await open_tab(t, "/?street=2")
