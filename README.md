@@ -85,7 +85,8 @@ A game in progress:
 - If the browser won't store anything, the game still plays. After a move that can't be saved, its
   street opens afresh, and not at an earlier position.
 - If the storage is too full for a win, saved games are dropped until it fits, the oldest night's
-  first. A built street's win includes its entry in Streets.
+  first. If it never does, they all stay as they were, and the page says that it couldn't save. A
+  built street's win includes its entry in Streets.
 
 Building:
 

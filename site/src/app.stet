@@ -120,6 +120,9 @@ view Masthead() {
         if session.stand_in is not none {
           <p class="refusal" role="alert">"That link doesn't hold a playable street"</p>
         }
+        if session.is_win_unlisted {
+          <p class="refusal" role="alert">"Your changes couldn't be saved on this device."</p>
+        }
         <p>{session.level.story}</p>
       </div>
     }

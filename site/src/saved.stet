@@ -1,4 +1,5 @@
 // What the browser keeps between visits.
+import json
 import storage
 import ./built { Built, built_key }
 import ./draft { Draft }
@@ -16,16 +17,60 @@ pub live progress = @slot.value
 
 pub fn best(puzzle: Puzzle) -> Size? { @progress.best_of(puzzle) }
 
-// Saved games mustn't cost a star, so if the storage is full they make way for it, one at a time.
-pub fn record_win(win: Win) {
-  if write_win(win) { return }
-  for key in Storage.keys(:local) {
-    // If even an empty text is refused, making room wouldn't help, so the game is left alone.
-    if key.starts_with(game_prefix) and Storage.set(:local, key, "") {
-      _ = Storage.set(:local, key, none)
-      if write_win(win) { return }
+// Whether the browser refused the latest change to the results, which the slot's notice then says.
+pub live has_failed = @slot.has_failed
+
+// Saved games mustn't cost a star, so if the storage is full they make way for it. Returns whether
+// the win was saved.
+pub fn record_win(win: Win) -> Bool {
+  if write_win(win) { return true }
+
+  // The slot stores more than it's given, so it's kept out of the games' room until the win is in.
+  if not set_in_place_of_games(texts_of(win)) { return false }
+
+  // Only a save of its own takes its notice down, and this one needs no more room.
+  @slot.read_again()
+  @slot.set(copy @progress)
+  true
+}
+
+// What `write_win` stores, by key. The results are last, so they never have to be put back.
+fn texts_of(win: Win) -> List<(Text, Text)> {
+  var texts = List<(Text, Text)>(), results = copy @progress
+  if win.puzzle is :built(built) { texts.push((listing_key(built.draft), first_listing(built))) }
+  if Storage.get(:local, progress_key) is some(text) and Progress.read(text) is none {
+    texts.push(("{progress_key}.unread", text))
+  }
+
+  results.record(win)
+  texts + [(progress_key, json.encode(results))]
+}
+
+// Drops games, one at a time, until all the texts fit. If they never do, it puts everything back,
+// in reverse, so that the storage is never fuller than it has been.
+fn set_in_place_of_games(texts: [(Text, Text)]) -> Bool {
+  var games = Storage.keys(:local).filter(key => key.starts_with(game_prefix)).reversed()
+  var replaced = List<(Text, Text?)>()
+  for (key, text) in texts {
+    while not set_noting(key, text, edit replaced) {
+      game = games.pop() else {
+        for (changed, held) in reverse replaced { _ = Storage.set(:local, changed, held) }
+        return false
+      }
+
+      // If even an empty text is refused, the game couldn't be put back, so it's left alone.
+      if set_noting(game, "", edit replaced) { _ = Storage.set(:local, game, none) }
     }
   }
+
+  true
+}
+
+fn set_noting(key: Str, text: Str, edit replaced: List<(Text, Text?)>) -> Bool {
+  held = Storage.get(:local, key)
+  if not Storage.set(:local, key, text) { return false }
+  replaced.push((key, held))
+  true
 }
 
 // A built street's best is only seen, and can only be forgotten, by way of its entry in Streets.
@@ -104,8 +149,11 @@ pub fn is_listed(built: Built) -> Bool { Storage.get(:local, listing_key(built.d
 pub fn list_first(built: Built) -> ignorable Bool {
   claim before Storage.set(_, key, _) { key == listing_key(built.draft) }
 
-  turn = (listings().first()?.turn else 0) + 1
-  Storage.set(:local, listing_key(built.draft), listing.text_of(built, turn))
+  Storage.set(:local, listing_key(built.draft), first_listing(built))
+}
+
+fn first_listing(built: Built) -> Text {
+  listing.text_of(built, (listings().first()?.turn else 0) + 1)
 }
 
 pub fn forget(draft: Draft) {

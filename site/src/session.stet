@@ -33,6 +33,9 @@ pub var echo: Echo? = none
 
 pub var shows_result = false
 
+// A built street's best may fit where its entry in Streets doesn't, and no notice comes of that.
+pub var is_win_unlisted = false
+
 // The builder hides the puzzle, and leaves it as it is.
 pub var is_building = asks_for_builder()
 
@@ -111,7 +114,10 @@ pub fn shout(word: Word, extent: Extent) {
   @echo = made
   if @play.puzzle is :built(built) { saved.list_first(built) }
   saved.keep_game(@play)
-  if @play.win() is some(win) { saved.record_win(win) }
+  if @play.win() is some(win) {
+    @is_win_unlisted = not saved.record_win(win) and not saved.has_failed
+  }
+
   sound.play(tune.notes_for(@play.game, made))
 }
 
@@ -156,4 +162,5 @@ fn finish_step() {
 fn hush() {
   @echo = none
   @shows_result = false
+  @is_win_unlisted = false
 }
