@@ -139,3 +139,19 @@ test "the longest name, its result and its entry in Streets fit the smallest pho
   tab.click("Streets")
   expect not tab.overflows_horizontally(css("dialog"))
 }
+
+test "street 12 is large enough to play in a small window that's wider than it's tall" {
+  set_time_limit(120s)
+  tab = open_tab("/?street=12")
+  for (width, height) in [(360, 340), (320, 256), (412, 400)] {
+    tab.resize(width, height)
+    expect tab.bounding_boxes(css(".window")).all(box => box.width >= 36.0)
+    expect not tab.overflows_horizontally(css("html"))
+  }
+}
+
+test "the builder fits across a small window that's wider than it's tall" {
+  tab = open_tab("/?builder")
+  tab.resize(320, 300)
+  expect verdict(tab) == "Par 2" and not tab.overflows_horizontally(css("html"))
+}
