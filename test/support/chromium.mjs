@@ -115,6 +115,12 @@ export async function open_tab(test, address, ...scripts) {
       sessionId,
     ),
 
+    resize: (width, height) => send(
+      "Emulation.setDeviceMetricsOverride",
+      { width, height, deviceScaleFactor: 1, mobile: false },
+      sessionId,
+    ),
+
     // Makes shouts that are written as in "2L 3R".
     async play(shouts) {
       for (const [door, word] of shouts.split(" ")) {
