@@ -142,6 +142,12 @@ A built street:
 For its first 0.6 seconds, Forget's or Replace's question ignores a tap or a click on its yes, and
 stays open. Cancel and the keyboard work at once.
 
+The window:
+
+- From 320 pixels wide and 256 high, nothing scrolls sideways, and each house of street 12 is at
+  least 36 pixels wide.
+- One that's under 568 pixels both ways, or under 320 high, may have to be scrolled down.
+
 Sound:
 
 - Nothing that the sound does can stop or change a game, and a muted page is silent.
@@ -268,8 +274,8 @@ writing and reading it don't panic.
 - Dragging, by mouse and finger. A script drags on the slowest street to solve, and opens Streets
   with fifty of those.
 - Where each aerial stands in the picture, which the claims about sight take from the code.
-- The page: that it draws the game as it stands, and its words, buttons, keys, and fit in windows
-  from 320 pixels wide. One that's under 568 pixels both ways may have to be scrolled down.
+- The page: that it draws the game as it stands, and its words, buttons and keys.
+- That it fits its window. A script measures every screen and dialog at over a hundred sizes.
 
 The claims could share a mistake with the code, so model.tests has the game over again, with none of
 the program's rules. It's compared with lines of sight, shouts, Keep going, the twelve pars, a month

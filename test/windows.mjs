@@ -6,7 +6,7 @@ import { open_tab } from "./support/chromium.mjs"
 import { code_of } from "./support/links.mjs"
 
 // These take in both sides of each size at which the layout changes.
-const widths = [320, 360, 412, 480, 567, 568, 640, 799, 800, 1280]
+const widths = [320, 360, 412, 479, 480, 567, 568, 640, 799, 800, 1280]
 const heights = [256, 300, 320, 340, 400, 511, 512, 568, 639, 640, 900]
 
 const widest_name = `/?built=${code_of("W".repeat(30), [[13404, 13392, 12404], [10490070], []])}`

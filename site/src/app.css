@@ -78,8 +78,14 @@ footer {
   footer { row-gap: 0.15rem; min-height: 11.9rem }
 }
 
-/* A phone on its side has no height to spare, so the street gets a column of its own. */
-@media (height < 32rem) and (orientation: landscape) {
+/* A window that's only just tall enough to stack needs room for a notice too. */
+@media (height < 40rem) and (width >= 35.5rem) {
+  .game { grid-template-rows: auto minmax(11rem, 1fr) auto }
+}
+
+/* A phone on its side has no height to spare, so the street gets a column of its own. A window
+   that's too narrow for one stays stacked, and is scrolled down. */
+@media (height < 32rem) and (width >= 35.5rem) {
   .game { grid-template: "stage header" 1fr "stage footer" auto / minmax(0, 1fr) 19.5rem }
   .game > :global(.stage) { grid-area: stage }
 
@@ -103,6 +109,12 @@ footer {
   }
 }
 
+/* Where the controls can stay in view, it's the story that scrolls under a long name or a notice. */
+@media (20rem <= height < 32rem) and (width >= 35.5rem) {
+  header { min-height: 0 }
+  .story { max-height: 100%; overflow-y: auto }
+}
+
 /* Where a second line would squeeze the picture, the pencil stands for its words. */
 @media (height < 40rem) {
   .name { flex-wrap: nowrap }
@@ -113,6 +125,6 @@ footer {
 .game.building { grid-template: auto minmax(0, 1fr) / minmax(0, 1fr) }
 .building header { grid-area: auto; padding-bottom: 0.3rem }
 
-@media (orientation: landscape) {
+@media (width >= 30rem) and (orientation: landscape) {
   .building header { grid-template: "title name menu" auto / auto 1fr auto; align-items: center }
 }

@@ -25,7 +25,7 @@ footer {
   .verdict { font-size: 1rem }
 }
 
-@media (width < 50rem) and (orientation: portrait) {
+@media (width < 30rem) or ((width < 50rem) and (orientation: portrait)) {
   footer { grid-template: "verdict history" 3.25rem "sharing sharing" 3.6rem / 1fr auto }
   .sharing { align-self: start }
 }
