@@ -71,3 +71,12 @@ test "Cancel, and a yes by the keyboard, needn't wait" {
   if is_sure { tab.press_in(yes(), "enter") } else { tab.click("Cancel") }
   expect not tab.is_visible(yes()) and (all_saved(tab) != before) == is_sure
 }
+
+test "a question shows the whole of a long name on the smallest phone" {
+  set_time_limit(120s)
+  tab = with_work_to_lose()
+  tab.resize(320, 568)
+  bring_up(tab, each(Question.all))
+  expect tab.has_text(css("dialog.confirm"), long_name)
+  expect not tab.overflows_horizontally(css("dialog.confirm"))
+}

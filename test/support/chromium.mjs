@@ -121,6 +121,9 @@ export async function open_tab(test, address, ...scripts) {
       sessionId,
     ),
 
+    // This is the browser's own setting, which media queries follow too.
+    set_text_size: standard => send("Page.setFontSizes", { fontSizes: { standard } }, sessionId),
+
     // Makes shouts that are written as in "2L 3R".
     async play(shouts) {
       for (const [door, word] of shouts.split(" ")) {
