@@ -1,6 +1,6 @@
 .game {
   display: grid;
-  grid-template: auto minmax(12rem, 1fr) auto / minmax(0, 1fr);
+  grid-template: auto minmax(12rem, 1fr) max-content / minmax(0, 1fr);
   height: 100dvh;
   color: var(--cream);
 }
@@ -80,7 +80,7 @@ footer {
 
 /* A window that's only just tall enough to stack needs room for a notice too. */
 @media (height < 40rem) and (width >= 35.5rem) {
-  .game { grid-template-rows: auto minmax(11rem, 1fr) auto }
+  .game { grid-template-rows: auto minmax(11rem, 1fr) max-content }
 }
 
 /* A phone on its side has no height to spare, so the street gets a column of its own. A window
@@ -122,9 +122,22 @@ footer {
   .change span { position: absolute; width: 1px; height: 1px; overflow: hidden; clip-path: inset(50%) }
 }
 
+/* Larger text can leave a phone less than 20rem. What shared a line then wraps, or gets its own. */
+@media (width < 20rem) {
+  header { display: flex; flex-wrap: wrap; justify-content: space-between }
+  nav { margin-inline-start: auto }
+  .name, .story { order: 1; width: 100% }
+
+  footer {
+    grid-template: "advice" minmax(4.5rem, auto) "score" auto "tools" auto "shouts" auto / minmax(0, 1fr);
+    min-height: 19rem;
+    padding-inline: 0.5rem;
+  }
+}
+
 .game.building { grid-template: auto minmax(0, 1fr) / minmax(0, 1fr) }
 .building header { grid-area: auto; padding-bottom: 0.3rem }
 
-@media (width >= 30rem) and (orientation: landscape) {
+@media (width >= 35.5rem) and (orientation: landscape) {
   .building header { grid-template: "title name menu" auto / auto 1fr auto; align-items: center }
 }

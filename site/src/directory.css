@@ -1,6 +1,6 @@
 ol, ul {
   display: grid;
-  grid-template-columns: repeat(auto-fill, minmax(12.5rem, 1fr));
+  grid-template-columns: repeat(auto-fill, minmax(min(12.5rem, 100%), 1fr));
   gap: 0.6rem;
   margin: 0;
   padding: 0;

@@ -63,13 +63,20 @@ const screens = {
 function measure(text_size) {
   const page = document.documentElement, faults = []
   const name_of = it => `${it.localName} “${it.textContent.slice(0, 20)}”`
+  if (parseFloat(getComputedStyle(page).fontSize) !== text_size) faults.push("the text is resized")
   if (page.scrollWidth > page.clientWidth) faults.push("the page scrolls sideways")
   for (const it of document.querySelectorAll("body *:not(svg *, .sr-only, .change span, option)")) {
     const box = it.getBoundingClientRect()
     if (box.width === 0) continue
     if (box.left < -0.5 || box.right > page.clientWidth + 0.5) faults.push(`${name_of(it)} is outside`)
-    if (it.matches("dialog, .settings, a, button, h2, p") && it.scrollWidth > it.clientWidth + 1) {
+    const spills = it.scrollWidth > it.clientWidth + 1
+    if (spills && it.matches("dialog, .settings, .piece-name, a, button, h2, p")) {
       faults.push(`${name_of(it)} is too narrow for what's in it`)
+    }
+
+    const bar = it.parentElement.closest("footer")?.getBoundingClientRect()
+    if (bar && (box.top < bar.top - 1 || box.bottom > bar.bottom + 1)) {
+      faults.push(`${name_of(it)} sticks out of the footer`)
     }
   }
 

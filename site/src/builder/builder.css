@@ -23,7 +23,7 @@ label { display: flex; align-items: center; gap: 0.6rem }
 input { flex: 1; min-width: 0 }
 
 /* The picture stays in view while the settings scroll under it. */
-@media (width < 30rem) or ((width < 50rem) and (orientation: portrait)) {
+@media (width < 35.5rem) or ((width < 50rem) and (orientation: portrait)) {
   .builder {
     grid-template:
       "stage" minmax(9rem, 5fr)

@@ -17,7 +17,7 @@ footer {
 .sharing { grid-area: sharing; position: relative; display: flex; gap: 0.4rem }
 .sharing input { flex: 1; width: 0; min-width: 0; color: var(--haze) }
 .sharing > :not(small) { height: 2.5rem }
-.sharing small { position: absolute; top: 100%; color: var(--haze); font-size: 0.75rem; line-height: 1rem; white-space: nowrap }
+.sharing small { position: absolute; top: 100%; right: 0; min-width: 100%; color: var(--haze); font-size: 0.75rem; line-height: 1rem; white-space: nowrap }
 .onward { border: none; background: var(--signal); color: var(--ink); font-weight: bold }
 
 @media (width < 50rem) {
@@ -25,7 +25,16 @@ footer {
   .verdict { font-size: 1rem }
 }
 
-@media (width < 30rem) or ((width < 50rem) and (orientation: portrait)) {
+@media (width < 35.5rem) or ((width < 50rem) and (orientation: portrait)) {
   footer { grid-template: "verdict history" 3.25rem "sharing sharing" 3.6rem / 1fr auto }
   .sharing { align-self: start }
+}
+
+/* With larger text on a phone, the verdict may take three lines, and the link has its own. */
+@media (width < 20rem) {
+  footer { grid-template-rows: 3.75rem 7.75rem }
+  .history button { padding: 0 0.3rem }
+  .sharing { flex-wrap: wrap }
+  .sharing input { flex-basis: 100% }
+  .sharing small { white-space: normal }
 }
