@@ -147,6 +147,8 @@ The window:
 - From 320 pixels wide and 256 high, nothing scrolls sideways, and each house of street 12 is at
   least 36 pixels wide.
 - One that's under 568 pixels both ways, or under 320 high, may have to be scrolled down.
+- With the browser's text at up to 24 pixels, every screen and dialog still fits across. The text
+  stays larger, and any window may then have to be scrolled down.
 
 Sound:
 
@@ -216,7 +218,7 @@ only tested.
   They're taken just when they can all be made there and don't win.
 - A street opens with no window picked and no hint.
 - Saving a game can't touch the results or another puzzle's game. Saving a win can drop other games,
-  and it's only tested that it does so just when the storage is full.
+  and it's only tested that it does so just when the storage is full and the win is then saved.
 
 **Results**
 
@@ -233,6 +235,9 @@ only tested.
 
 - No edit, link or saved text can give a draft whose houses or sky break the limits. A name's limits
   are checked each time that one is set.
+- A copy replaces the draft only after a yes, or when the draft has the name, houses and sky of the
+  first one or of that copy. That this is the latest draft of any tab, and that the question names
+  it, are only tested.
 - A verdict is the first of the four that's true of the draft as it stands, and never an earlier
   draft's. A draft that has a par can be played, at that par.
 - A link's code, the part after `?built=`, reads back as the very draft that it was made from, name
@@ -249,6 +254,9 @@ writing and reading it don't panic.
 - That the page saves a game after every move and at no other time, reads the right one however you
   come back, and lists it in Streets. So are two tabs, and a storage that's full or refuses. A save
   that has been changed into another playable game can't be told from one that was played.
+- That a win which can't be saved costs no game, and says so. A script tries a real storage with
+  more and more room. A game could still be lost if another tab took its room in that same instant.
+- That a question ignores a hasty yes, and that Cancel changes nothing.
 - That Keep going's buttons and keys make a press, and how it's acted out. A script winds the real
   animations through the longest press with the longest relay, and checks the way that each aerial
   goes and when it's all over.
@@ -275,7 +283,8 @@ writing and reading it don't panic.
   with fifty of those.
 - Where each aerial stands in the picture, which the claims about sight take from the code.
 - The page: that it draws the game as it stands, and its words, buttons and keys.
-- That it fits its window. A script measures every screen and dialog at over a hundred sizes.
+- That it fits its window. Scripts measure every screen and dialog at over a hundred sizes, and
+  again with text of 18, 20 and 24 pixels.
 
 The claims could share a mistake with the code, so model.tests has the game over again, with none of
 the program's rules. It's compared with lines of sight, shouts, Keep going, the twelve pars, a month
@@ -302,7 +311,7 @@ can't make a browser do.
 | drafting, builder/ | The builder's state, and its screen |
 | session, saved, keys | The page's state, and what changes it |
 | proofs/ | The longer proofs |
-| app, controls, result, directory, help, popup, stars, wording | The page around the picture |
+| app, controls, result, directory, help, popup, question, stars, wording | The page around the picture |
 | scene/ | The picture |
 | echo, tune, sound, speaker | When each part of a shout is shown, and how it sounds |
 
