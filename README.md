@@ -36,7 +36,8 @@ Where the brief is silent:
   the window then opens.
 - An aerial has eight notches, and points at a transmitter when it's on the notch nearest to that
   bearing. The dial is drawn with that notch on the true bearing, unless that would bring two
-  notches within 25 degrees. They're then drawn that far apart.
+  transmitters' notches within 25 degrees. Those two are then drawn that far apart. A third notch
+  between two transmitters' can be about 23 degrees from each.
 - Where two transmitters share a roof's notch, it's green if either is unblocked, and the aerial and
   the beam are drawn to an unblocked one.
 - A transmitter is blocked if the straight line to it touches a landmark's rectangle.
@@ -101,8 +102,8 @@ Building:
   aerial up. Removing one moves whatever is then past the limits back to the nearest place inside.
 - Transmitters and landmarks are dragged, or moved by their arrow buttons or the arrow keys, which
   go 10 units at a time, or 1 with Shift. A new one goes where it's furthest from the others.
-- Undo and Redo cover this visit's edits, copying included. A drag is one step, and so is a held key
-  or a spell of typing.
+- Undo and Redo cover this visit's edits, copying included. A drag is one step, and so is a spell of
+  typing, or a held key that moves a piece. On a list such as "Aerial starts", each change is a step.
 - The draft is saved after each edit, playable or not. A damaged one starts afresh. If another tab
   changes it, this tab follows and forgets its Undo, which would erase the other's work.
 - The verdict is the first of these that's true: a house can't get a picture (it names the lowest),
@@ -158,6 +159,13 @@ Sound:
   shout. Otherwise it's never played.
 - Mute, in any tab, cuts off a shout that's still sounding, and so do a suspension and leaving the
   page.
+
+Known limits:
+
+- A game that can't be saved gives no warning.
+- Streets doesn't list an earlier night's game.
+- A browser that's killed may lose its last saves.
+- No speech bubbles show with reduced motion.
 
 ## What's proved
 
