@@ -1,6 +1,7 @@
 import test_tabs { css, open_tab, role, wait }
-import ./driving { advice, choose, houses_with, play, score }
+import ./driving { advice, choose, houses_with, pars_listed, play, score, stars_won, title }
 import ./samples { Tweak, grans_street, tweaked }
+import ./storage_keys { progress_key }
 
 with test_tabs
 
@@ -8,7 +9,7 @@ const refusal = "That link doesn't hold a playable street"
 
 test "a link opens its street for somebody with nothing saved, and its game outlasts a reload" {
   tab = open_tab("/{address_of(grans_street())}")
-  expect tab.texts(css("header h2")) == ["<b>Zoë & Co? #1"] and tab.count(css("header b")) == 0
+  expect title(tab) == "<b>Zoë & Co? #1" and tab.count(css("header b")) == 0
   expect score(tab) == ["0", "4", "0/3"] and houses_with(tab, ".whisper") == [2]
   expect tab.stored_keys(:local) == [] and not tab.is_visible(refusal)
   play(tab, "1L 3L")
@@ -17,20 +18,20 @@ test "a link opens its street for somebody with nothing saved, and its game outl
   expect score(tab)[0] == "2" and advice(tab).ends_with("You can finish in 2 shouts.")
   play(tab, "1L 2R")
   wait(2s)
-  expect tab.count(css(".result .lit")) == 3 and not tab.is_visible("Next street")
+  expect stars_won(tab) == 3 and not tab.is_visible("Next street")
 }
 
 test "an exact copy of a street has its own best, and earns none of the 36 stars" {
   tab = open_tab("/?street=1")
   if each(false, true) { play(tab, "2L 2L") }
-  before = tab.stored(:local, "left-a-bit.progress")
+  before = tab.stored(:local, progress_key)
   tab.visit("/{address_of(Draft.first())}")
   play(tab, "2R 2L 2L 2L")
   wait(2s)
   expect tab.is_visible("Every screen clear in 4 shouts. Par is 2.")
   tab.click("Streets")
   expect tab.is_visible(if before is none { "0 of 36 stars" } else { "3 of 36 stars" })
-  expect tab.texts(css("li small"))[0] == if before is none { "Par 2" } else { "Par 2, best 2" }
+  expect pars_listed(tab)[0] == if before is none { "Par 2" } else { "Par 2, best 2" }
 }
 
 test "a link that's cut short or mistyped is refused, goes to street 1 and saves nothing" {
@@ -87,5 +88,5 @@ test "if the browser won't store anything, a link still plays" {
   tab.visit("/{address_of(grans_street())}")
   play(tab, "1L 3L 1L 2R")
   wait(2s)
-  expect tab.count(css(".result .lit")) == 3
+  expect stars_won(tab) == 3
 }

@@ -1,8 +1,9 @@
 import test_tabs { BrowserTab, css, open_tab, role, wait }
 import ./driving {
   angle, built_listed, games_listed, houses_with, keep_going, open_builder, play, score, set_house,
-  verdict,
+  stars_won, verdict,
 }
+import ./storage_keys { key_of_game }
 
 with test_tabs
 
@@ -17,12 +18,12 @@ test "keeping going wins street 1 the short way or the long, and counts every no
   expect score(tab) == ["2", "2", "3/3"]
   wait(2s)
   expect tab.is_visible("Every screen clear in 2 shouts. It can't be done in fewer.")
-  expect tab.count(css(".result .lit")) == 3
+  expect stars_won(tab) == 3
   tab.click("Play again")
   keep_going(tab, 2, "right")
   wait(2s)
   expect tab.is_visible("Every screen clear in 6 shouts. Par is 2. Your best is 2.")
-  expect tab.count(css(".result .lit")) == 1
+  expect stars_won(tab) == 1
 }
 
 test "keeping going needs an open window, and is one step for Undo and Redo" {
@@ -95,7 +96,7 @@ test "on a night, a press is saved just as the shouts that it stands for would b
   (tab, other) = (open_tab(address), open_tab(address, browser: "other"))
   keep_going(tab, 1, "left")
   while not houses_with(other, ".shut").has(1) { play(other, "1L") }
-  key = "left-a-bit.game.night-2027-01-08"
+  key = key_of_game("night-2027-01-08")
   expect score(tab) == score(other) and (score(tab)[0].to_int() else 0) > 1
   expect tab.stored(:local, key) is some(text) and other.stored(:local, key) == text
 }

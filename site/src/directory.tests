@@ -1,7 +1,11 @@
 import test_tabs { css, open_blank_tab, open_tab, role, wait }
 import time
-import ./driving { advice, angle, choose, games_listed, houses_with, play, score }
+import ./driving {
+  advice, angle, choose, games_listed, houses, houses_with, pars_listed, play, score, stars_won,
+  title,
+}
 import ./levels { levels }
+import ./storage_keys { progress_key }
 
 with test_tabs
 
@@ -24,12 +28,12 @@ test "a worse win is scored as it was played, and leaves the best alone" {
   play(tab, "2R 2L 2L 2L")
   wait(2s)
   expect tab.is_visible("Every screen clear in 4 shouts. Par is 2.")
-  expect tab.count(css(".result .lit")) == 2
+  expect stars_won(tab) == 2
   tab.click("Play again")
   play(tab, "2R 2R 2R 2R 2R 2R")
   wait(2s)
   expect tab.is_visible("Every screen clear in 6 shouts. Par is 2. Your best is 4.")
-  expect tab.count(css(".result .lit")) == 1
+  expect stars_won(tab) == 1
 }
 
 test "a win that's undone at once shows no result" {
@@ -51,7 +55,7 @@ test "wins from two tabs are both kept, and a new visit begins at the first stre
   expect tab.is_visible("3. Earshot Terrace")
   tab.click("Streets")
   expect tab.is_visible("5 of 36 stars")
-  expect tab.texts(css("li small"))[..3] == ["Par 2, best 2", "Par 2, best 4", "Par 3"]
+  expect pars_listed(tab)[..3] == ["Par 2, best 2", "Par 2, best 4", "Par 3"]
   expect [1, 2, 3].map(n => tab.count(css("li:nth-child({n}) .lit"))) == [3, 2, 0]
 }
 
@@ -131,7 +135,7 @@ test "the last street leads to the list" {
 
 test "an address that names no street, or damaged saved data, gives the first street" {
   tab = open_tab("/")
-  tab.store(:local, "left-a-bit.progress", each("nonsense", `{"best":{"street-1":-4}}`))
+  tab.store(:local, progress_key, each("nonsense", `{"best":{"street-1":-4}}`))
   tab.visit("/?street={each("0", "13", "two", "99999999999999999999")}")
   expect tab.is_visible("1. Kick-off Close") and tab.address() == "/?street=1"
 }
@@ -160,9 +164,8 @@ test "every street's link leads to that street" {
   for index, level in levels {
     choose(tab, level.name)
     expect tab.address() == "/?street={index + 1}"
-    expect tab.texts(css("header h2")) == ["{index + 1}. {level.name}"]
-    expect score(tab)[..2] == ["0", "{level.par}"]
-      and tab.count(css(".house")) == level.street.houses.size
+    expect title(tab) == "{index + 1}. {level.name}"
+    expect score(tab)[..2] == ["0", "{level.par}"] and houses(tab) == level.street.houses.size
   }
 }
 
@@ -193,8 +196,7 @@ test "a date gives the same street to everybody, whatever their clock and their 
   tab.visit("/?street=1")
   if each(false, true) { play(tab, "2L 2L") }
   tab.visit("/?night=2027-01-08")
-  expect tab.texts(css("header h2")) == ["Penalty Close Jan 8, 2027"]
-    and score(tab) == ["0", "6", "2/5"]
+  expect title(tab) == "Penalty Close Jan 8, 2027" and score(tab) == ["0", "6", "2/5"]
   expect houses_with(tab, ".helper.toward") == [2]
   expect houses_with(tab, ".megaphone") == [1] and houses_with(tab, ".whisper") == [2]
   expect tab.attribute(role(:img, "the flats"), "transform") == "translate(736 176)"
@@ -204,13 +206,11 @@ test "a date gives the same street to everybody, whatever their clock and their 
 test "with all twelve won, the page opens on tonight's street" {
   tab = open_tab("/")
   wins = List.filled_by(12, index => `"street-` + "{index + 1}" + `":20`).join(",")
-  tab.store(:local, "left-a-bit.progress", `{"best":{` + wins + "}}")
+  tab.store(:local, progress_key, `{"best":{` + wins + "}}")
   tab.visit("/")
   expect tab.address() == "/?night={time.date(Clock.now())}"
   expect tab.has_text(css(".story"), "a new street every night")
 }
-
-const progress_key = "left-a-bit.progress"
 
 test "a damaged result doesn't take the others with it" {
   set_time_limit(120s)
@@ -224,8 +224,7 @@ test "a damaged result doesn't take the others with it" {
   play(tab, "2L 2L")
   tab.reload()
   tab.click("Streets")
-  expect tab.texts(css("li small"))[..4]
-    == ["Par 2, best 2", "Par 2, best 2", "Par 3", "Par 3, best 5"]
+  expect pars_listed(tab)[..4] == ["Par 2, best 2", "Par 2, best 2", "Par 3", "Par 3, best 5"]
   expect tab.stored(:local, progress_key) == `{"best":{"street-2":2,"street-4":5,"street-1":2}}`
 }
 
@@ -235,13 +234,13 @@ test "a saved result that's under par earns nothing, and a real win replaces it"
   tab.visit("/")
   expect tab.is_visible("1. Kick-off Close")
   tab.click("Streets")
-  expect tab.texts(css("li small"))[0] == "Par 2" and tab.is_visible("0 of 36 stars")
+  expect pars_listed(tab)[0] == "Par 2" and tab.is_visible("0 of 36 stars")
   tab.press("escape")
   play(tab, "2R 2L 2L 2L")
   wait(2s)
   expect tab.is_visible("Every screen clear in 4 shouts. Par is 2.")
   tab.click("Streets")
-  expect tab.texts(css("li small"))[0] == "Par 2, best 4" and tab.is_visible("2 of 36 stars")
+  expect pars_listed(tab)[0] == "Par 2, best 4" and tab.is_visible("2 of 36 stars")
 }
 
 test "text that can't be read at all is put aside, and not written over" {

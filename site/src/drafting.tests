@@ -1,14 +1,11 @@
 import json
 import test_tabs { BrowserTab, css, open_tab, wait }
 import ./built { address_of }
-import ./driving { choose, open_builder, play, say_yes, score, verdict }
+import ./driving { change_this, choose, houses, open_builder, play, say_yes, score, title, verdict }
 import ./samples { copy_of, grans_street }
+import ./storage_keys { draft_key }
 
 with test_tabs
-
-const change_this = "Change this street"
-
-fn houses(tab: BrowserTab) -> Int { tab.count(css(".house")) }
 
 fn is_asking_about(tab: BrowserTab, name: Str) -> Bool {
   tab.is_visible("Replace your draft “{name}”?")
@@ -22,7 +19,7 @@ fn five_house_builder() -> BrowserTab {
 }
 
 fn save_elsewhere(tab: BrowserTab, draft: Draft, is_heard: Bool = true) {
-  tab.store(:local, "left-a-bit.draft", json.encode(link.code_of(draft)), is_heard: is_heard)
+  tab.store(:local, draft_key, json.encode(link.code_of(draft)), is_heard: is_heard)
 }
 
 test "Change this street asks first, Cancel changes nothing, and Undo takes back a Replace" {
@@ -41,7 +38,7 @@ test "Change this street asks first, Cancel changes nothing, and Undo takes back
   tab.back()
   tab.click(change_this)
   say_yes(tab)
-  expect tab.texts(css("header h2")) == ["Earshot Terrace"]
+  expect title(tab) == "Earshot Terrace"
   expect houses(tab) == 4 and verdict(tab) == "Par 3"
   tab.click("Undo")
   expect houses(tab) == 5

@@ -1,6 +1,8 @@
 // Steps and questions that the page tests share.
 import test_tabs { BrowserTab, becomes_true, css, role, wait }
 
+pub const change_this = "Change this street"
+
 // Makes shouts that are written as in "2L 3R": a door number, and then left or right.
 pub fn play(tab: BrowserTab, shouts: Str) {
   for shout in shouts.words() {
@@ -21,8 +23,22 @@ pub fn choose(tab: BrowserTab, street: Str) {
   tab.click(css("dialog a", showing: street))
 }
 
+// The name of the street on show, or of the draft.
+pub fn title(tab: BrowserTab) -> Text {
+  [only] = tab.texts(css("header h2")) else panic("there isn't just one title")
+  only
+}
+
+pub fn houses(tab: BrowserTab) -> Int { tab.count(css(".house")) }
+
 // The shouts, the par and the clear screens.
 pub fn score(tab: BrowserTab) -> List<Text> { tab.texts(css(".score dd")) }
+
+// The stars that the result shows.
+pub fn stars_won(tab: BrowserTab) -> Int { tab.count(css(".result .lit")) }
+
+// What the open list of streets says of each one's par and best.
+pub fn pars_listed(tab: BrowserTab) -> List<Text> { tab.texts(css("li small")) }
 
 // What the open list of streets says of each game in progress, by its street's number.
 pub fn games_listed(tab: BrowserTab) -> List<Text> {
@@ -51,6 +67,9 @@ pub fn set_house(tab: BrowserTab, number: Int, setting: Str, choice: Str) {
   tab.click(role(:tab, "No. {number}"))
   tab.type(setting, choice)
 }
+
+// Where the builder has each transmitter and landmark.
+pub fn places(tab: BrowserTab) -> List<Text> { tab.texts(css(".piece-name small")) }
 
 // The builder's verdict, once it has been worked out.
 pub fn verdict(tab: BrowserTab) -> Text {

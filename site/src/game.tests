@@ -1,11 +1,7 @@
 import ./model
-import ./samples { plain_street }
+import ./samples { facing_away, plain_street }
 import ./shouting { Word }
 import ./street { House, max_houses }
-
-fn facing_away(starts: [Notch]) -> Game {
-  Game(plain_street(starts.map(start => House { facing: :away, start })))
-}
 
 fn aims(game: Game) -> List<Notch> { List.filled_by(game.turns.size, house => game.aim(house)) }
 

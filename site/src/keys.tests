@@ -1,5 +1,6 @@
 import test_tabs { css, open_tab, role, wait }
-import ./driving { advice, open_builder, play, score, set_house, verdict }
+import ./driving { advice, open_builder, places, play, score, set_house, stars_won, verdict }
+import ./storage_keys { draft_key }
 
 with test_tabs
 
@@ -53,10 +54,9 @@ test "Shift with an arrow keeps going, and the hint then counts single shouts" {
   play(tab, "4R 2L")
   wait(2s)
   expect tab.is_visible("Every screen clear in 4 shouts. Par is 3.")
-  expect tab.count(css(".result .lit")) == 2
+  expect stars_won(tab) == 2
 }
 
-// The ticket's case has Crow Moor in the first draft, which starts with only Beacon Hill.
 test "Shift with an arrow moves a transmitter in the builder, and keeps going once it's played" {
   set_time_limit(120s)
   tab = open_tab("/?street=2")
@@ -66,12 +66,12 @@ test "Shift with an arrow moves a transmitter in the builder, and keeps going on
   tab.click("Add Transmitter")
   for (name, moved) in [("Crow Moor", "61, 90 | 490, 70"), ("Beacon Hill", "60, 90 | 491, 70")] {
     tab.press_in("Move {name}", "shift+right")
-    expect tab.texts(css(".piece-name small")).join(" | ") == moved
+    expect places(tab).join(" | ") == moved
     tab.click("Undo")
-    expect tab.texts(css(".piece-name small")) == ["60, 90", "490, 70"]
+    expect places(tab) == ["60, 90", "490, 70"]
   }
 
-  expect tab.stored_keys(:local) == ["left-a-bit.draft"]
+  expect tab.stored_keys(:local) == [draft_key]
   tab.click("Undo")
   expect verdict(tab) == "Par 4"
   tab.click("Play")

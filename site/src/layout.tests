@@ -1,6 +1,6 @@
 import test_tabs { css, open_tab, role, wait }
 import ./built { address_of }
-import ./driving { play, verdict }
+import ./driving { change_this, play, verdict }
 import ./samples { grans_street }
 
 with test_tabs
@@ -96,7 +96,7 @@ test "at every size, the builder fits across, and its picture and verdict stay i
   set_time_limit(3m)
   tab = open_tab("/?street=12")
   tab.set_reduced_motion(true)
-  tab.click("Change this street")
+  tab.click(change_this)
   tab.type("Name", "W".repeat(30))
   expect verdict(tab) == "Par 9"
   for (width, height) in [
@@ -119,7 +119,7 @@ test "the builder's picture stays still as the verdict changes" {
   (width, height) = each((320, 568), (1280, 720))
   tab = open_tab("/?street=5")
   tab.resize(width, height)
-  tab.click("Change this street")
+  tab.click(change_this)
   before = tab.bounding_box(css(".stage"))
   tab.click("Remove Beacon Hill")
   expect verdict(tab) == "No. 4 can't get a picture" and tab.bounding_box(css(".stage")) == before

@@ -2,6 +2,7 @@ import test_tabs { BrowserTab, css, open_tab, role, wait }
 import ./built { address_of }
 import ./driving { built_listed, choose, games_listed, play, say_yes, score }
 import ./samples { grans_street }
+import ./storage_keys { is_entry_key, progress_key }
 
 with test_tabs
 
@@ -67,8 +68,8 @@ test "Forget asks first, and removes just that street, its best and its game" {
   // That was the street on show, so an Undo mustn't bring its game back.
   expect score(tab)[0] == "0" and tab.is_disabled("Undo")
   forget(tab, "Gran's Row")
-  expect built_listed(tab) == [] and tab.stored_keys(:local) == ["left-a-bit.progress"]
-  expect tab.stored(:local, "left-a-bit.progress") == `{"best":{"street-1":2}}`
+  expect built_listed(tab) == [] and tab.stored_keys(:local) == [progress_key]
+  expect tab.stored(:local, progress_key) == `{"best":{"street-1":2}}`
   tab.visit("/{address_of(grans_street())}")
   expect score(tab) == ["0", "4", "0/3"]
 }
@@ -88,8 +89,7 @@ test "two tabs share the list, and a tab keeps its game of a street that the oth
 test "a damaged entry is left out, and nothing else is lost" {
   tab = open_tab("/")
   shout_on(tab, turned_street(), "1L")
-  key = tab.stored_keys(:local).first_where(it => it.contains(".listed."))
-    else panic("it's unlisted")
+  key = tab.stored_keys(:local).first_where(it => is_entry_key(it)) else panic("it's unlisted")
   text = tab.stored(:local, key) else panic("it has no text")
   shout_on(tab, grans_street(name: "Gran's Row"), "1L")
   tab.store(:local, key, each("", "nonsense", text.replace(`"par":6`, `"par":5`)))

@@ -1,5 +1,5 @@
 import test_tabs { BrowserTab, css, open_tab, wait }
-import ./driving { built_listed, choose, play }
+import ./driving { built_listed, change_this, choose, play }
 
 with test_tabs
 
@@ -34,7 +34,7 @@ type Question = forget | replace
 
 fn bring_up(tab: BrowserTab, question: Question) {
   if question is :replace { choose(tab, "Earshot Terrace") } else { tab.click("Streets") }
-  tab.click(if question is :replace { "Change this street" } else { "Forget {long_name}" })
+  tab.click(if question is :replace { change_this } else { "Forget {long_name}" })
 }
 
 fn all_saved(tab: BrowserTab) -> List<Text?> {

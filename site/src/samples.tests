@@ -1,5 +1,6 @@
 // Streets for tests.
 import ./draft { Draft }
+import ./game { Game }
 import ./levels { levels }
 import ./sight { Notch, Point }
 import ./street { Facing, House, Landmark, Street, Transmitter, Voice }
@@ -10,6 +11,11 @@ pub fn plain_street(houses: [House]) -> Street {
     houses: houses.map(house => House { ..house, aerial_y: 2000 }),
     transmitters: [Transmitter { name: "Overhead", lamp: Point { x: 540, y: 0 } }],
   }
+}
+
+// A game on a plain street whose helpers all face away, with its aerials at these notches.
+pub fn facing_away(starts: [Notch]) -> Game {
+  Game(plain_street(starts.map(start => House { facing: :away, start })))
 }
 
 pub fn copy_of(number: Int) -> Draft {
@@ -58,7 +64,7 @@ pub fn tweaked(tweaks: [Tweak]) -> Draft {
   draft
 }
 
-// The ticket's fourth case: the first draft, with Gran at No. 2. Its par is 4.
+// The first draft, with Gran at No. 2. Its par is 4.
 pub fn grans_street(name: Str = "<b>Zoë & Co? #1") -> Draft {
   tweaked([:set_house(1, :away, :whisper, 3), :rename(name)])
 }

@@ -1,9 +1,12 @@
 import test_tabs { BrowserTab, css, open_tab, wait }
-import ./driving { advice, angle, choose, games_listed, houses_with, play, score }
+import ./driving {
+  advice, angle, choose, games_listed, houses_with, pars_listed, play, score, stars_won,
+}
+import ./storage_keys { key_of_game }
 
 with test_tabs
 
-fn key_of(number: Int) -> Text { "left-a-bit.game.street-{number}" }
+fn key_of(number: Int) -> Text { key_of_game("street-{number}") }
 
 // The text of a saved game, from shouts that are written as in "2L 3R".
 fn written(shouts: Str) -> Text {
@@ -70,11 +73,11 @@ test "each street keeps its own game, and a win counts the shouts from before th
   expect score(tab) == ["2", "3", "1/4"]
   play(tab, "2R")
   wait(2s)
-  expect tab.count(css(".result .lit")) == 3
+  expect stars_won(tab) == 3
   tab.reload()
   expect score(tab)[0] == "0"
   tab.click("Streets")
-  expect tab.texts(css("li small"))[2] == "Par 3, best 3" and games_listed(tab) == ["4: 1 shout in"]
+  expect pars_listed(tab)[2] == "Par 3, best 3" and games_listed(tab) == ["4: 1 shout in"]
   tab.visit("/?street=4")
   expect score(tab) == ["1", "3", "2/4"]
 }
@@ -176,7 +179,7 @@ test "if the browser won't store anything, the game still plays, and no other is
   tab.click("Undo")
   play(tab, "2L 2L")
   wait(2s)
-  expect tab.count(css(".result .lit")) == 3 and tab.stored(:local, key_of(12)) == written("2R")
+  expect stars_won(tab) == 3 and tab.stored(:local, key_of(12)) == written("2R")
 }
 
 test "a move that can't be saved doesn't leave an earlier position to come back to" {

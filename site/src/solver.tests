@@ -1,13 +1,9 @@
 import ./hint { hint_for }
 import ./levels { levels }
 import ./model
-import ./samples { plain_street }
+import ./samples { facing_away, plain_street }
 import ./sight { Notch, Point }
 import ./street { Facing, House, Transmitter, Voice }
-
-fn facing_away(starts: [Notch]) -> Game {
-  Game(plain_street(starts.map(start => House { facing: :away, start })))
-}
 
 test "a game that's won needs no shouts" {
   expect solve(facing_away([0, 0])) == some([])

@@ -1,5 +1,5 @@
 import test_tabs { css, open_tab, wait }
-import ./driving { score }
+import ./driving { pars_listed, score, stars_won }
 import ./shouting { Word }
 
 // Like Web Audio, it holds the notes that it's given while it's suspended, and plays them when it
@@ -63,13 +63,13 @@ test "if the browser refuses the sound, the game goes on, and each shout asks ag
   expect score(tab)[0] == "1"
   driving.play(tab, "2L")
   wait(2s)
-  expect tab.count(css(".result .lit")) == 3 and Speaker.ask_to_run.calls.size == 2
+  expect stars_won(tab) == 3 and Speaker.ask_to_run.calls.size == 2
   Speaker.wake()
   wait(2s)
   expect Speaker.heard.is_empty()
   tab.reload()
   tab.click("Streets")
-  expect tab.texts(css("li small"))[0] == "Par 2, best 2"
+  expect pars_listed(tab)[0] == "Par 2, best 2"
 }
 
 test "coming back to a game plays nothing" {

@@ -1,7 +1,6 @@
 import ./levels { levels }
-import ./samples { plain_street }
+import ./samples { facing_away }
 import ./shouting { Shout }
-import ./street { House }
 
 test "a shout and its relay are both heard, and only the houses that come clear ring" {
   var game = Game(levels[3].street)
@@ -16,7 +15,7 @@ test "a shout and its relay are both heard, and only the houses that come clear 
 
 test "keeping going clicks at each notch that's turned, and even the longest is soon over" {
   // No. 2 has a picture just for the last shout, which is then relayed to the far end.
-  var game = Game(plain_street([7, 6, 0, 0, 0, 1].map(start => House { facing: :away, start })))
+  var game = facing_away([7, 6, 0, 0, 0, 1])
   shout = Shout { window: 0, word: :left }
   echo = Echo { shout, extent: :keep_going, audiences: game.keep_going(shout) }
   notes = notes_for(game, echo)

@@ -3,7 +3,7 @@ import ./levels { levels }
 import ./model
 import ./samples { Tweak, copy_of, tweaked }
 
-test "the verdict follows the first draft through the ticket's first case" {
+test "the verdict follows the first draft from one par to another, to unclearable and to clear" {
   var draft = Draft.first()
   expect verdict_on(draft.street) == :par(2)
   draft.apply(:set_facing(1, :toward))

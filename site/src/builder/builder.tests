@@ -1,15 +1,11 @@
 import test_tabs { BrowserTab, css, open_tab, role, wait }
 import ../driving {
-  advice, built_listed, choose, games_listed, houses_with, open_builder, play, say_yes, score,
-  set_house, verdict,
+  advice, built_listed, change_this, choose, houses, houses_with, open_builder, pars_listed, play,
+  say_yes, score, set_house, stars_won, title, verdict,
 }
+import ../storage_keys { draft_key, key_of_game }
 
 with test_tabs
-
-const draft_key = "left-a-bit.draft"
-const change_this = "Change this street"
-
-fn title(tab: BrowserTab) -> Text { tab.texts(css("header h2")).join("") }
 
 fn is_playable(tab: BrowserTab) -> Bool {
   expect tab.is_visible("Play") == tab.is_visible("Copy link")
@@ -61,7 +57,7 @@ test "Undo goes back over a removed house, and over the copying of a street" {
   expect verdict(tab) == "Par 9"
   expect tab.attribute(role(:img, "the flats"), "transform") == "translate(868 176)"
   tab.click("Undo")
-  expect verdict(tab) == "Par 4" and tab.count(css(".house")) == 4
+  expect verdict(tab) == "Par 4" and houses(tab) == 4
 }
 
 test "an earlier draft's verdict is never shown while a long street is being solved" {
@@ -70,7 +66,7 @@ test "an earlier draft's verdict is never shown while a long street is being sol
   tab.click(change_this)
   expect verdict(tab) == "Par 9"
   always(
-    () => tab.texts(css(".verdict")) != ["Par 9"] or tab.count(css(".house")) == 6,
+    () => tab.texts(css(".verdict")) != ["Par 9"] or houses(tab) == 6,
     () => {
       tab.click("Remove the last")
       expect tab.is_visible("Working out the par…") and not is_playable(tab)
@@ -119,9 +115,9 @@ test "the first draft is a puzzle of its own, and opens afresh after a win" {
   tab.click("Play")
   play(tab, "2R 2L 2L 2L")
   wait(2s)
-  expect tab.count(css(".result .lit")) == 2
+  expect stars_won(tab) == 2
   tab.click("Streets")
-  expect tab.is_visible("3 of 36 stars") and tab.texts(css("li small"))[0] == "Par 2, best 2"
+  expect tab.is_visible("3 of 36 stars") and pars_listed(tab)[0] == "Par 2, best 2"
   expect built_listed(tab) == ["My street | Par 2, best 4"]
   tab.click("Build a street")
   tab.click("Play")
@@ -135,8 +131,8 @@ test "building changes no game, and the game's keys don't reach it" {
   expect verdict(tab) == "Par 3" and houses_with(tab, ".shut") == []
   tab.click("Add a house")
   for key in ["1", "left", "r", "h", "z"] { tab.press(key) }
-  expect tab.count(css(".house")) == 4
-  expect tab.stored_keys(:local).sorted() == [draft_key, "left-a-bit.game.street-3"]
+  expect houses(tab) == 4
+  expect tab.stored_keys(:local).sorted() == [draft_key, key_of_game("street-3")]
   tab.back()
   expect score(tab) == ["2", "3", "1/4"] and advice(tab) == "Pick a window to shout from."
 }
@@ -173,11 +169,11 @@ test "a damaged draft starts afresh" {
 test "two tabs share the one draft, and neither's Undo erases the other's work" {
   (one, other) = (open_tab("/?builder"), open_tab("/?builder"))
   one.click("Add a house")
-  expect other.count(css(".house")) == 4
+  expect houses(other) == 4
   set_house(other, 4, "Voice", "Gran")
   expect houses_with(one, ".whisper") == [4] and one.is_disabled("Undo")
   other.click("Undo")
-  expect houses_with(one, ".whisper") == [] and one.count(css(".house")) == 4
+  expect houses_with(one, ".whisper") == [] and houses(one) == 4
 }
 
 test "if the browser won't store anything, a street can still be built, played and changed" {

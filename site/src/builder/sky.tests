@@ -1,13 +1,13 @@
 import test_tabs { BrowserTab, css, open_tab, role, wait }
-import ../driving { angle, games_listed, houses_with, play, set_house, verdict }
+import ../driving {
+  angle, change_this, games_listed, houses_with, places, play, set_house, stars_won, title, verdict,
+}
 
 with test_tabs
 
-fn places(tab: BrowserTab) -> List<Text> { tab.texts(css(".piece-name small")) }
-
 fn building_on(number: Int) -> BrowserTab {
   tab = open_tab("/?street={number}")
-  tab.click("Change this street")
+  tab.click(change_this)
   tab
 }
 
@@ -15,7 +15,7 @@ test "removing a transmitter and a landmark makes a street of its own" {
   set_time_limit(120s)
   tab = open_tab("/?street=5")
   play(tab, "1L")
-  tab.click("Change this street")
+  tab.click(change_this)
   expect verdict(tab) == "Par 4"
   tab.click("Remove Beacon Hill")
   expect verdict(tab) == "No. 4 can't get a picture" and tab.is_disabled("Remove Crow Moor")
@@ -25,7 +25,7 @@ test "removing a transmitter and a landmark makes a street of its own" {
   tab.click("Play")
   play(tab, "2L 3L 4R 4R 4R")
   wait(2s)
-  expect tab.count(css(".result .lit")) == 3
+  expect stars_won(tab) == 3
   tab.click("Streets")
   expect tab.is_visible("0 of 36 stars") and games_listed(tab) == ["5: 1 shout in"]
 }
@@ -92,7 +92,7 @@ test "a drag by the mouse shows as it goes, stops at the limits, and is one step
   tab.point_at(picture, 300.0, 100.0)
   expect places(tab)[2] == "0, 224"
   tab.click("Undo")
-  expect places(tab)[2] == "368, 224" and tab.texts(css("header h2")) == ["Gasworks Street"]
+  expect places(tab)[2] == "368, 224" and title(tab) == "Gasworks Street"
 }
 
 test "a finger drags a transmitter on a phone, and the drag outlasts an interruption and a reload" {
