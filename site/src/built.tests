@@ -1,7 +1,7 @@
 import test_tabs { css, open_tab, role, wait }
 import ./driving { advice, choose, houses_with, pars_listed, play, score, stars_won, title }
 import ./samples { Tweak, grans_street, tweaked }
-import ./storage_keys { progress_key }
+import ./storage_keys { results_key }
 
 with test_tabs
 
@@ -24,7 +24,7 @@ test "a link opens its street for somebody with nothing saved, and its game outl
 test "an exact copy of a street has its own best, and earns none of the 36 stars" {
   tab = open_tab("/?street=1")
   if each(false, true) { play(tab, "2L 2L") }
-  before = tab.stored(:local, progress_key)
+  before = tab.stored(:local, results_key)
   tab.visit("/{address_of(Draft.first())}")
   play(tab, "2R 2L 2L 2L")
   wait(2s)

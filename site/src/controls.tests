@@ -1,7 +1,7 @@
 import test_tabs { BrowserTab, css, open_tab, role, wait }
 import ./driving {
-  angle, built_listed, games_listed, houses_with, keep_going, open_builder, play, score, set_house,
-  stars_won, verdict,
+  advice, angle, built_listed, games_listed, houses_with, keep_going, open_builder, play, score,
+  set_house, stars_won, verdict,
 }
 import ./storage_keys { key_of_game }
 
@@ -10,6 +10,77 @@ with test_tabs
 fn points(tab: BrowserTab, number: Int, direction: Str) -> Bool {
   description = tab.attribute(role(:button, "No. {number}"), "aria-description") else ""
   description.contains("The aerial points {direction}, ")
+}
+
+test "nothing is shouted until a window is picked" {
+  tab = open_tab("/")
+  tab.press_in("Left a bit!", "enter")
+  expect score(tab)[0] == "0" and advice(tab) == "Pick a window to shout from."
+  tab.press_in(role(:button, "No. 1"), "space")
+  expect advice(tab) == "No. 1 will be heard on roofs 1 and 2."
+  expect houses_with(tab, "[aria-pressed='true']") == [1]
+}
+
+test "a window that has shut can't be shouted from" {
+  tab = open_tab("/")
+  play(tab, "1L 1L")
+  expect advice(tab) == "No. 1 has a picture and has shut its window. Pick another."
+  expect tab.is_disabled("Left a bit!")
+  tab.press_in("Left a bit!", "enter")
+  expect score(tab) == ["2", "2", "2/3"]
+}
+
+test "Undo and Redo step through the shouts, and a new shout drops the ones undone" {
+  tab = open_tab("/")
+  expect tab.is_disabled("Undo") and tab.is_disabled("Redo") and tab.is_disabled("Restart")
+  play(tab, "1L 1L")
+  tab.click("Undo")
+  expect score(tab) == ["1", "2", "0/3"] and tab.count(css(".bubble")) == 0
+  tab.click("Redo")
+  expect score(tab) == ["2", "2", "2/3"]
+  tab.click("Undo")
+  play(tab, "3R")
+  expect score(tab) == ["2", "2", "0/3"] and tab.is_disabled("Redo")
+}
+
+test "a shout that's refused is nothing to undo" {
+  tab = open_tab("/?street=4")
+  tab.press_in(role(:button, "No. 2"), "enter")
+  tab.press_in("Left a bit!", "enter")
+  expect tab.is_disabled("Undo")
+}
+
+test "Restart puts the street back, and can be undone" {
+  tab = open_tab("/")
+  play(tab, "1L 1L")
+  tab.click("Restart")
+  expect score(tab) == ["0", "2", "0/3"] and advice(tab) == "Pick a window to shout from."
+  tab.click("Undo")
+  expect score(tab) == ["2", "2", "2/3"]
+}
+
+test "a hint is for the position as it stands, and goes when that changes" {
+  tab = open_tab("/")
+  play(tab, "2R")
+  tab.click("Hint")
+  expect advice(tab) == "Try “Left a bit!” from No. 2. You can finish in 3 shouts."
+  expect tab.texts(css(".hinted")) == ["Left a bit!"]
+  tab.click("Undo")
+  expect advice(tab) == "No. 2 will be heard on roofs 1 to 3." and tab.count(css(".hinted")) == 0
+  tab.click("Hint")
+  tab.click(role(:button, "No. 1"))
+  expect tab.count(css(".hinted")) == 0
+}
+
+test "following the hints clears the last street in par" {
+  set_time_limit(120s)
+  tab = open_tab("/?street=12")
+  for _ in 0..9 {
+    tab.click("Hint")
+    tab.click(css(".hinted"))
+  }
+
+  expect score(tab) == ["9", "9", "6/6"]
 }
 
 test "keeping going wins street 1 the short way or the long, and counts every notch" {

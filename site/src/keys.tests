@@ -16,16 +16,6 @@ test "a street can be played by keys alone" {
   expect score(tab) == ["0", "2", "0/3"]
 }
 
-test "the result goes when Undo or Redo leaves the win" {
-  tab = open_tab("/?street=1")
-  for key in ["2", "left", "left", "r", "z"] { tab.press(key) }
-  wait(2s)
-  expect tab.count(css(".result")) == 1
-  (key, shouts) = each(("z", "1"), ("y", "0"))
-  tab.press(key)
-  expect tab.count(css(".result")) == 0 and score(tab)[0] == shouts
-}
-
 test "a held key shouts once" {
   tab = open_tab("/")
   tab.press("2")

@@ -2,7 +2,7 @@ import test_tabs { BrowserTab, css, open_tab, role, wait }
 import ./built { address_of }
 import ./driving { built_listed, choose, games_listed, play, say_yes, score }
 import ./samples { grans_street }
-import ./storage_keys { is_entry_key, progress_key }
+import ./storage_keys { is_entry_key, results_key }
 
 with test_tabs
 
@@ -68,8 +68,8 @@ test "Forget asks first, and removes just that street, its best and its game" {
   // That was the street on show, so an Undo mustn't bring its game back.
   expect score(tab)[0] == "0" and tab.is_disabled("Undo")
   forget(tab, "Gran's Row")
-  expect built_listed(tab) == [] and tab.stored_keys(:local) == [progress_key]
-  expect tab.stored(:local, progress_key) == `{"best":{"street-1":2}}`
+  expect built_listed(tab) == [] and tab.stored_keys(:local) == [results_key]
+  expect tab.stored(:local, results_key) == `{"best":{"street-1":2}}`
   tab.visit("/{address_of(grans_street())}")
   expect score(tab) == ["0", "4", "0/3"]
 }

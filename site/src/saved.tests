@@ -2,7 +2,7 @@ import test_tabs { BrowserTab, css, open_tab, wait }
 import ./driving {
   advice, angle, choose, games_listed, houses_with, pars_listed, play, score, stars_won,
 }
-import ./storage_keys { key_of_game }
+import ./storage_keys { key_of_game, results_key }
 
 with test_tabs
 
@@ -162,15 +162,6 @@ test "just opening a street saves nothing, even over a damaged game" {
   expect tab.stored_keys(:local) == [key_of(2)] and tab.stored(:local, key_of(2)) == "nonsense"
 }
 
-test "an address that names no street leads to the first one unwon, whatever is in progress" {
-  tab = open_tab("/?street=1")
-  play(tab, "2R")
-  tab.visit("/?street=4")
-  play(tab, "1L")
-  tab.visit("/")
-  expect tab.address() == "/?street=1" and score(tab)[0] == "1"
-}
-
 test "if the browser won't store anything, the game still plays, and no other is lost" {
   tab = open_tab("/?street=1")
   tab.store(:local, key_of(12), written("2R"))
@@ -190,4 +181,66 @@ test "a move that can't be saved doesn't leave an earlier position to come back 
   expect score(tab)[0] == "2"
   tab.reload()
   expect score(tab)[0] == "0"
+}
+
+test "wins from two tabs are both kept, and a new visit begins at the first street left" {
+  (one, other) = (open_tab("/?street=1"), open_tab("/?street=2"))
+  play(one, "2L 2L")
+  play(other, "2L 2R 2R 2R")
+  tab = open_tab("/")
+  expect tab.is_visible("3. Earshot Terrace")
+  tab.click("Streets")
+  expect tab.is_visible("5 of 36 stars")
+  expect pars_listed(tab)[..3] == ["Par 2, best 2", "Par 2, best 4", "Par 3"]
+  expect [1, 2, 3].map(n => tab.count(css("li:nth-child({n}) .lit"))) == [3, 2, 0]
+}
+
+test "a damaged result doesn't take the others with it" {
+  set_time_limit(120s)
+  tab = open_tab("/?street=1")
+  damage = each(
+    "-1",
+    `2.5,"street-5":"four","street-6":null,"street-7":[5],"street-8":99999999999999999999`,
+  )
+  tab.store(:local, results_key, `{"best":{"street-2":2,"street-3":` + damage + `,"street-4":5}}`)
+  tab.reload()
+  play(tab, "2L 2L")
+  tab.reload()
+  tab.click("Streets")
+  expect pars_listed(tab)[..4] == ["Par 2, best 2", "Par 2, best 2", "Par 3", "Par 3, best 5"]
+  expect tab.stored(:local, results_key) == `{"best":{"street-2":2,"street-4":5,"street-1":2}}`
+}
+
+test "a saved result that's under par earns nothing, and a real win replaces it" {
+  tab = open_tab("/?street=2")
+  tab.store(:local, results_key, `{"best":{"street-1":` + each("0", "1") + "}}")
+  tab.visit("/")
+  expect tab.is_visible("1. Kick-off Close")
+  tab.click("Streets")
+  expect pars_listed(tab)[0] == "Par 2" and tab.is_visible("0 of 36 stars")
+  tab.press("escape")
+  play(tab, "2R 2L 2L 2L")
+  wait(2s)
+  expect tab.is_visible("Every screen clear in 4 shouts. Par is 2.")
+  tab.click("Streets")
+  expect pars_listed(tab)[0] == "Par 2, best 4" and tab.is_visible("2 of 36 stars")
+}
+
+test "text that can't be read at all is put aside, and not written over" {
+  tab = open_tab("/?street=1")
+  tab.store(:local, results_key, `{"best":{"street-2":2,`)
+  play(tab, "2L 2L")
+  expect tab.stored(:local, results_key) == `{"best":{"street-1":2}}`
+  expect tab.stored(:local, "{results_key}.unread") == `{"best":{"street-2":2,`
+}
+
+test "a win is saved under the street that was won, and no other move saves a result" {
+  tab = open_tab("/?street=1")
+  play(tab, "2L")
+  choose(tab, "Contrary Row")
+  play(tab, "2R")
+  for button in ["Hint", "Undo", "Redo", "Restart", "Undo"] { tab.click(button) }
+  expect tab.stored(:local, results_key) is none
+  play(tab, "2R")
+  expect tab.stored(:local, results_key) == `{"best":{"street-2":2}}`
 }

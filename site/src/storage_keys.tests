@@ -1,7 +1,7 @@
 // Where the browser keeps things. They're spelled out here, and not taken from the program, since a
 // changed key would lose what players have saved.
 
-pub const progress_key = "left-a-bit.progress"
+pub const results_key = "left-a-bit.progress"
 pub const draft_key = "left-a-bit.draft"
 
 // `puzzle` is written as in "street-3" or "night-2027-01-08".
