@@ -4,7 +4,8 @@ import { deepEqual, equal, ok } from "node:assert/strict"
 import { test } from "node:test"
 import { setTimeout as sleep } from "node:timers/promises"
 import { open_tab } from "./support/chromium.mjs"
-import { code_of, sealed } from "./support/links.mjs"
+import { code_of, first_draft, sealed } from "./support/links.mjs"
+import { fill_with_nights, refuse_clipboard } from "./support/mishaps.mjs"
 
 // Six Grans, each four notches from her one picture, so the solver visits every position.
 const slowest = (x = 540) => [[5404, 5404, 4404, 4404, 3404, 3404], [10_000_070 + x * 1000], []]
@@ -53,13 +54,10 @@ test("the slowest street opens from its link, and is dragged without waiting for
 })
 
 test("with no worker and no clipboard, there's still a verdict and a link to copy", async t => {
-  const tab = await open_tab(t, "/?street=12", () => {
+  const tab = await open_tab(t, "/?street=12", refuse_clipboard, () => {
     window.Worker = class extends Worker {
       constructor(_, options) { super("missing.js", options) }
     }
-
-    navigator.clipboard.writeText = () => Promise.reject(new DOMException("no", "NotAllowedError"))
-    document.execCommand = () => false
   })
 
   await tab.click("Change this street")
@@ -103,17 +101,8 @@ test("Streets opens promptly with fifty of the slowest streets", async t => {
 })
 
 test("saved games that fill the storage make way for a built street's win and its entry", async t => {
-  const tab = await open_tab(t, `/?built=${code_of("Mine", [[13404, 13392, 12404], [10490070], []])}`)
-  await tab.run(() => {
-    for (let size = 1 << 22, year = 2000; size > 0; year += 1) {
-      try {
-        localStorage.setItem(`left-a-bit.game.night-${year}-01-01`, "x".repeat(size))
-      } catch {
-        size >>= 1
-      }
-    }
-  })
-
+  const tab = await open_tab(t, first_draft("Mine"))
+  await tab.run(fill_with_nights)
   await tab.play("2L 2L")
   await tab.visit("/?street=1")
   await tab.click("Streets")

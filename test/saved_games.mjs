@@ -4,22 +4,8 @@
 import { deepEqual, equal, match, ok } from "node:assert/strict"
 import { test } from "node:test"
 import { open_tab } from "./support/chromium.mjs"
-import { code_of } from "./support/links.mjs"
-
-const first_draft = `/?built=${code_of("My street", [[13404, 13392, 12404], [10490070], []])}`
-
-// Fills the storage with other data, until there's room for just this many more characters.
-function fill_up(room) {
-  let text = ""
-  for (let size = 1 << 22; size > 0; size >>= 1) {
-    try {
-      localStorage.setItem("other", text + "x".repeat(size))
-      text += "x".repeat(size)
-    } catch {}
-  }
-
-  localStorage.setItem("other", text.slice(room))
-}
+import { first_draft } from "./support/links.mjs"
+import { fill_up, fill_with_nights } from "./support/mishaps.mjs"
 
 const alerts = tab => tab.texts("[role=alert]:not(:empty)")
 
@@ -42,17 +28,8 @@ test("a page that the browser kept for Back has the game that was left last", as
 test("saved games that fill the storage make way for a win, as far as it needs", async t => {
   const tab = await open_tab(t, "/?street=1")
   const count_games = () => Object.keys(localStorage).filter(key => key.includes(".game.")).length
-  await tab.run(() => {
-    localStorage.setItem("another site's", "x".repeat(1000))
-    for (let size = 1 << 22, year = 2000; size > 0; year += 1) {
-      try {
-        localStorage.setItem(`left-a-bit.game.night-${year}-01-01`, "x".repeat(size))
-      } catch {
-        size >>= 1
-      }
-    }
-  })
-
+  await tab.run(() => localStorage.setItem("another site's", "x".repeat(1000)))
+  await tab.run(fill_with_nights)
   const before = await tab.run(count_games)
   await tab.play("2L 2L")
   deepEqual(await alerts(tab), [])
@@ -68,7 +45,7 @@ test("a win that won't fit, even in place of the games, leaves them as they were
   await tab.play("1R")
   await tab.visit("/?street=4")
   await tab.play("1L")
-  await tab.visit(first_draft)
+  await tab.visit(first_draft())
   await tab.run(fill_up, 0)
   await tab.play("2L 2L")
   match((await alerts(tab)).join(), /couldn.t be saved/)
@@ -80,9 +57,9 @@ test("a win that won't fit, even in place of the games, leaves them as they were
 
 // A win may take one write or several, and the room may run out at any of them.
 for (const [name, address, results] of [
-  ["a built street", first_draft, `{"best":{"street-2":2}}`],
+  ["a built street", first_draft(), `{"best":{"street-2":2}}`],
   ["a street, with unreadable results to put aside", "/?street=1", "?".repeat(250)],
-  ["a built street, with unreadable results to put aside", first_draft, "?".repeat(60)],
+  ["a built street, with unreadable results to put aside", first_draft(), "?".repeat(60)],
 ]) {
   test(`whatever the room, a win is saved, or costs no game and says so: ${name}`, async t => {
     const game = `{"shouts":[{"window":0,"word":"right"}]}`
@@ -100,7 +77,7 @@ for (const [name, address, results] of [
       await tab.play("2L 2L")
       const saved = await tab.run(() => ({ ...localStorage, other: "" }))
       const is_saved = /"(street-1|player-built-.*)":2/.test(saved["left-a-bit.progress"])
-        && (address !== first_draft || Object.keys(saved).some(key => key.includes(".listed.")))
+        && (address !== first_draft() || Object.keys(saved).some(key => key.includes(".listed.")))
       const where = `with room for ${room}: ${JSON.stringify(saved)}`
       outcomes.add(is_saved)
       ok(is_saved || Object.keys(games).every(key => saved[key] === game), `a game went ${where}`)

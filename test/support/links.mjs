@@ -6,3 +6,7 @@ export function sealed(body) {
 
 export const code_of = (name, street) =>
   sealed(Buffer.from(JSON.stringify([name, street])).toString("base64url"))
+
+// The address of the first draft under this name. It's a copy of street 1, so "2L 2L" wins it.
+export const first_draft = (name = "My street") =>
+  `/?built=${code_of(name, [[13404, 13392, 12404], [10490070], []])}`

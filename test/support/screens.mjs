@@ -2,15 +2,10 @@
 import { deepEqual } from "node:assert/strict"
 import { test } from "node:test"
 import { open_tab } from "./chromium.mjs"
-import { code_of } from "./links.mjs"
+import { first_draft } from "./links.mjs"
+import { refuse_clipboard, refuse_storing } from "./mishaps.mjs"
 
-const widest_name = `/?built=${code_of("W".repeat(30), [[13404, 13392, 12404], [10490070], []])}`
-
-function refuse_everything() {
-  Storage.prototype.setItem = () => { throw new DOMException("no", "QuotaExceededError") }
-  navigator.clipboard.writeText = () => Promise.reject(new DOMException("no", "NotAllowedError"))
-  document.execCommand = () => false
-}
+const widest_name = first_draft("W".repeat(30))
 
 async function win(tab) {
   await tab.play("2L 2L")
@@ -37,7 +32,8 @@ const screens = {
   "a built street's result": [widest_name, win],
   "the builder": ["/?street=12", build],
   "the builder, with the widest name and all its warnings": [widest_name, async tab => {
-    await tab.run(refuse_everything)
+    await tab.run(refuse_storing)
+    await tab.run(refuse_clipboard)
     await build(tab)
     await tab.click("Copy link")
     await tab.until(() => document.querySelector(".sharing small").textContent !== "")
@@ -54,7 +50,7 @@ const screens = {
     await tab.click("Change this street")
   }],
   "a win that couldn't be saved": ["/?street=1", async tab => {
-    await tab.run(refuse_everything)
+    await tab.run(refuse_storing)
     await win(tab)
   }],
 }
