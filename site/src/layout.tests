@@ -1,3 +1,4 @@
+import json { Json }
 import test_tabs { css, open_tab, role, wait }
 import ./built { address_of }
 import ./driving { change_this, play, verdict }
@@ -25,7 +26,11 @@ test "both shouts and Hint are in view on a large phone that's on its side" {
   expect box.x + box.width <= 960.0
 }
 
-// The widths and heights take in both sides of each size at which the layout changes.
+// test/windows.mjs sweeps these too.
+const window_sizes: Str = embed "window_sizes.json"
+
+data Sizes is Json { widths: List<Int>, heights: List<Int> }
+
 test "at every size, the controls and the result fit across, and down if there's room" {
   set_time_limit(3m)
   tab = open_tab("/?street=1")
@@ -38,10 +43,11 @@ test "at every size, the controls and the result fit across, and down if there's
     tab.click("Hint")
   }
 
-  for width in [320, 430, 568, 799, 800, 1280] {
-    for height in [320, 360, 400, 440, 480, 511, 512, 568, 720, 1100] {
+  sizes = json.decode<Sizes>(window_sizes)
+  for width in sizes.widths {
+    for height in sizes.heights {
       tab.resize(width, height)
-      has_room = height >= 568 or width >= 568
+      has_room = height >= 568 or (width >= 568 and height >= 320)
       for box in tab.bounding_boxes(css("a, button, .window, .advice, .score")) {
         expect box.x >= 0.0 and box.x + box.width <= F64(width)
         if has_room { expect box.y >= 0.0 and box.y + box.height <= F64(height) }

@@ -94,8 +94,9 @@ export function test_every_screen(windows) {
       const tab = await open_tab(t, address)
       await bring_up(tab)
       const found = {}
-      for (const [text, width, height] of windows) {
-        await Promise.all([tab.set_text_size(text), tab.resize(width, height)])
+      for (const [index, [text, width, height]] of windows.entries()) {
+        if (text !== windows[index - 1]?.[0]) await tab.set_text_size(text)
+        await tab.resize(width, height)
         for (const fault of await tab.run(measure, text)) {
           (found[fault] ??= new Set()).add(`${width}x${height}/${text}`)
         }
