@@ -5,7 +5,7 @@ import { deepEqual, equal, match, ok } from "node:assert/strict"
 import { test } from "node:test"
 import { open_tab } from "./support/chromium.mjs"
 import { first_draft } from "./support/links.mjs"
-import { fill_up, fill_with_nights } from "./support/mishaps.mjs"
+import { fill_up, fill_with_nights, refuse_storing } from "./support/mishaps.mjs"
 
 const alerts = tab => tab.texts("[role=alert]:not(:empty)")
 
@@ -38,6 +38,52 @@ test("saved games that fill the storage make way for a win, as far as it needs",
   equal((await tab.texts("li small"))[0], "Par 2, best 2")
   equal(await tab.run(count_games), before - 1)
   equal(await tab.run(() => localStorage.getItem("another site's").length), 1000)
+})
+
+test("the oldest night's game is the first to make way, whichever was played first", async t => {
+  const addresses = ["/?street=3", "/?night=2027-01-08", "/?night=2027-01-07"]
+  const tab = await open_tab(t, "/?street=1")
+  for (const address of addresses) {
+    await tab.visit(address)
+    await tab.click("Hint")
+    await tab.click("Left a bit!")
+  }
+
+  await tab.visit("/?street=1")
+  await tab.run(fill_up, 0)
+  await tab.play("2L 2L")
+  deepEqual(await alerts(tab), [])
+  const shouts = []
+  for (const address of addresses) {
+    await tab.visit(address)
+    shouts.push((await tab.score())[0])
+  }
+
+  deepEqual(shouts, ["1", "1", "0"])
+  await tab.click("Streets")
+  equal((await tab.texts("li small"))[0], "Par 2, best 2")
+})
+
+test("a win whose entry in Streets is refused says so once, under the name, until Undo", async t => {
+  const tab = await open_tab(t, first_draft())
+  await tab.run(refuse_storing, "left-a-bit.listed.")
+  await tab.play("2L 2L")
+  const warning = "Your changes couldn't be saved on this device."
+  deepEqual(await alerts(tab), [warning])
+  deepEqual(await tab.texts("header .story [role=alert]"), [warning])
+  await tab.click("Undo")
+  deepEqual(await alerts(tab), [])
+})
+
+test("a game that outgrows the storage gives no warning, and its street opens afresh", async t => {
+  const tab = await open_tab(t, "/?street=12")
+  await tab.play("2R 1L")
+  await tab.run(fill_up, 0)
+  await tab.play("4L")
+  equal((await tab.score())[0], "3")
+  deepEqual(await alerts(tab), [])
+  await tab.visit("/?street=12")
+  equal((await tab.score())[0], "0")
 })
 
 test("a win that won't fit, even in place of the games, leaves them as they were", async t => {

@@ -58,3 +58,17 @@ test "the result goes when Undo or Redo leaves the win" {
   tab.press(key)
   expect tab.count(css(".result")) == 0 and score(tab)[0] == shouts
 }
+
+test "the headline goes by the stars" {
+  tab = open_tab("/?street=1")
+  for (shouts, expected) in [
+    ("2L 2L", "In time for kick-off!"),
+    ("2R 2L 2L 2L", "Only missed the first goal."),
+    ("2R 2R 2R 2R 2R 2R", "There's still the second half."),
+  ] {
+    play(tab, shouts)
+    wait(2s)
+    expect tab.texts(css(".result h2")) == [expected]
+    tab.click("Play again")
+  }
+}

@@ -244,3 +244,18 @@ test "a win is saved under the street that was won, and no other move saves a re
   play(tab, "2R")
   expect tab.stored(:local, results_key) == `{"best":{"street-2":2}}`
 }
+
+test "wins that the browser won't store count for this visit, and are saved with a later one" {
+  tab = open_tab("/?street=1")
+  tab.set_storage_full(true)
+  play(tab, "2L 2L")
+  choose(tab, "Contrary Row")
+  play(tab, "2R 2R")
+  expect tab.has_text(css("#notices"), "Your changes couldn't be saved on this device.")
+  expect tab.count(css("header [role='alert']")) == 0 and tab.stored_keys(:local) == []
+  tab.set_storage_full(false)
+  choose(tab, "Earshot Terrace")
+  play(tab, "1R 4R 2R")
+  expect tab.stored(:local, results_key) == `{"best":{"street-1":2,"street-2":2,"street-3":3}}`
+  expect not tab.has_text(css("body"), "couldn't be saved")
+}

@@ -63,3 +63,21 @@ test "an address that names no street leads to the first one unwon, whatever is 
   tab.visit("/")
   expect tab.address() == "/?street=1" and score(tab)[0] == "1"
 }
+
+test "of several things in an address, the builder comes first, then a street, then a night" {
+  (address, name) = each(
+    ("/?street=3&night=2027-01-08", "3. Earshot Terrace"),
+    ("/?street=13&night=2027-01-08", "Penalty Close Jan 8, 2027"),
+    ("/?street=3&builder", "My street"),
+  )
+
+  tab = open_tab(address)
+  expect title(tab) == name and tab.address() == address
+  expect tab.is_visible("Add a house") == (name == "My street")
+}
+
+test "a link that's refused doesn't fall back on a street in the same address" {
+  tab = open_tab("/?built=x&street=3")
+  expect tab.is_visible("That link doesn't hold a playable street")
+    and tab.address() == "/?street=1"
+}

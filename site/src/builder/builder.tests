@@ -60,6 +60,29 @@ test "Undo goes back over a removed house, and over the copying of a street" {
   expect verdict(tab) == "Par 4" and houses(tab) == 4
 }
 
+test "a house that's added is chosen, and is again when Redo brings it back" {
+  tab = open_tab("/?builder")
+  chosen = css("[role='tab'][aria-selected='true']")
+  tab.click("Add a house")
+  expect houses(tab) == 4 and tab.texts(chosen) == ["No. 4"]
+  tab.press("z")
+  expect houses(tab) == 3 and tab.texts(chosen) == ["No. 3"]
+  tab.press("y")
+  expect houses(tab) == 4 and tab.texts(chosen) == ["No. 4"]
+}
+
+test "on a list, each change that a held key makes is a step" {
+  tab = open_tab("/?builder")
+  choice = css(".start option:checked")
+  tab.focus("Aerial starts")
+  tab.key_down("down")
+  for _ in 0..3 { tab.key_repeat("down") }
+  tab.key_up("down")
+  expect tab.texts(choice) == ["Pointing up and left"]
+  tab.click("Undo")
+  expect tab.texts(choice) == ["Pointing left"]
+}
+
 test "an earlier draft's verdict is never shown while a long street is being solved" {
   set_time_limit(120s)
   tab = open_tab("/?street=12")
