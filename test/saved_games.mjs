@@ -64,6 +64,21 @@ test("the oldest night's game is the first to make way, whichever was played fir
   equal((await tab.texts("li small"))[0], "Par 2, best 2")
 })
 
+test("games make way in order: the nights', the built streets', and then the twelve's", async t => {
+  const order = ["night-2026-12-31", "night-2027-01-08", "player-built-[]", "street-3"]
+    .map(puzzle => `left-a-bit.game.${puzzle}`)
+  for (const first of [0, 1, 2]) {
+    const tab = await open_tab(t, "/?street=1")
+    await tab.run(keys => {
+      for (const key of keys) localStorage.setItem(key, "x".repeat(40))
+    }, order.slice(first).toReversed())
+
+    await tab.run(fill_up, 0)
+    await tab.play("2L 2L")
+    deepEqual(await tab.run(keys => keys.filter(key => key in localStorage), order), order.slice(first + 1))
+  }
+})
+
 test("a win whose entry in Streets is refused says so once, under the name, until Undo", async t => {
   const tab = await open_tab(t, first_draft())
   await tab.run(refuse_storing, "left-a-bit.listed.")

@@ -10,7 +10,9 @@ import ./help { Help }
 import ./keys
 import ./question { Questions }
 import ./result { Result }
-import ./saved
+import ./saved/entries
+import ./saved/games
+import ./saved/saved
 import ./scene/scene { Scene }
 import ./session
 import ./sound
@@ -25,8 +27,8 @@ with Speaker = WebAudio {}
 // street, and only the builder's draft and the Mute button save anything else.
 claim never uses Storage.set except [
   saved.record_win,
-  saved.keep_game,
-  saved.list_first,
+  games.keep,
+  entries.list_first,
   saved.forget,
   drafting.keep_draft,
   sound.toggle,
@@ -46,14 +48,14 @@ claim before Workshop.replace(bench, incoming) {
 
 claim never uses Workshop.new except [drafting.reopened]
 
-claim never uses saved.keep_game except [
+claim never uses games.keep except [
   session.shout,
   session.step_back,
   session.step_forward,
   session.start_over,
 ]
 
-claim never uses saved.list_first except [
+claim never uses entries.list_first except [
   session.shout,
   session.step_back,
   session.step_forward,

@@ -26,6 +26,5 @@ pub fn Built.of(take draft: Draft) -> Built? {
 
 pub fn address_of(draft: Draft) -> Href { "?built={link.code_of(draft)}" }
 
-// The name under which a built street's best and game are saved. It sorts after a night's, so that
-// a full storage still drops the nights' games first.
+// The name under which a built street's best and game are saved.
 pub fn built_key(draft: Draft) -> Text { "player-built-{link.fingerprint(draft)}" }

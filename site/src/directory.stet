@@ -10,12 +10,14 @@ import ./popup { Popup }
 import ./progress { stars_for }
 import ./puzzle { Puzzle }
 import ./question
-import ./saved
+import ./saved/entries
+import ./saved/games
+import ./saved/results
 import ./session
 import ./stars { StarRow }
 
 fn stars_on(number: Int) -> Int {
-  best = saved.best(:street(number)) else return 0
+  best = results.best(:street(number)) else return 0
   stars_for(best, levels[number - 1].par)
 }
 
@@ -36,7 +38,7 @@ pub view Directory(on.close) {
             <strong>"{index + 1}. {level.name}"</strong>
             <small>
               "Par {level.par}"
-              if saved.best(puzzle) is some(best) { ", best {best}" }
+              if results.best(puzzle) is some(best) { ", best {best}" }
             </small>
             <StarRow earned={stars_on(index + 1)}/>
             <ShoutsIn puzzle={puzzle}/>
@@ -52,7 +54,7 @@ pub view Directory(on.close) {
     >
       <strong><Icon name={icons.moon}/>" Tonight's street"</strong>
       <small>
-        if saved.best(@tonight) is some(best) {
+        if results.best(@tonight) is some(best) {
           "Cleared in {best} shouts. There's another tomorrow."
         } else {
           "A new one every night, the same for everybody."
@@ -65,7 +67,7 @@ pub view Directory(on.close) {
 }
 
 fn listed_games() -> List<(Listing, Size)> {
-  saved.listings().map(listing => (listing, saved.shouts_listed(listing)))
+  entries.listings().map(listing => (listing, games.shouts_listed(listing)))
 }
 
 view BuiltStreets(on.choose) {
@@ -110,7 +112,7 @@ view BuiltStreets(on.choose) {
 }
 
 view BuiltStreet(listing: Listing, kept: Size, on.choose, on.forget) {
-  live best = saved.progress.best_listed(listing)
+  live best = results.progress.best_listed(listing)
   live is_on_show = session.is_on_show(built_key(listing.draft))
 
   <li>
@@ -134,9 +136,9 @@ view BuiltStreet(listing: Listing, kept: Size, on.choose, on.forget) {
 }
 
 view ShoutsIn(puzzle: Puzzle) {
-  var kept = saved.shouts_kept(puzzle)
+  var kept = games.shouts_kept(puzzle)
   live other_tabs =
-    storage.watch(saved.game_prefix, on.outside_change: @kept = saved.shouts_kept(puzzle))
+    storage.watch(games.game_prefix, on.outside_change: @kept = games.shouts_kept(puzzle))
 
   <ShoutCount kept={@kept} is_on_show={session.is_on_show(puzzle.key())}/>
 }

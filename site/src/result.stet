@@ -2,7 +2,7 @@
 import icons { Icon }
 import ./drafting
 import ./progress { Stars, stars_for }
-import ./saved
+import ./saved/results
 import ./session
 import ./stars { StarRow }
 
@@ -23,7 +23,7 @@ pub view Result(on.browse) {
       <p>
         "Every screen clear in {@shouts.with_noun("shout", "shouts")}. "
         if @stars == 3 { "It can't be done in fewer." } else { "Par is {session.level.par}." }
-        if saved.progress.best_in(session.play) is some(best) and best < @shouts {
+        if results.progress.best_in(session.play) is some(best) and best < @shouts {
           " Your best is {best}."
         }
       </p>

@@ -6,7 +6,10 @@ import ./draft { Draft }
 import ./echo { Echo }
 import ./play { Play }
 import ./puzzle { Puzzle, built_named, night_named, street_named }
-import ./saved
+import ./saved/entries
+import ./saved/games
+import ./saved/results
+import ./saved/saved
 import ./shouting { Extent, Word }
 import ./sound
 import ./tune
@@ -53,9 +56,9 @@ pub fn tonight() -> Puzzle {
   :night(locale.local_date(Clock.now()) else panic("the clock is outside the calendar"))
 }
 
-fn suggestion() -> Puzzle { saved.progress.first_unwon() else tonight() }
+fn suggestion() -> Puzzle { results.progress.first_unwon() else tonight() }
 
-fn resumed(wanted: Puzzle) -> Play { Play(wanted, saved.game_text(wanted)) }
+fn resumed(wanted: Puzzle) -> Play { Play(wanted, games.text_of(wanted)) }
 
 fn asks_for_builder() -> Bool { router.query("builder") is not none }
 
@@ -78,7 +81,7 @@ task follow_address {
   if @is_building {
     @is_building = false
     reopen(wanted)
-  } else if @play.go_to(wanted, saved.game_text(wanted)) {
+  } else if @play.go_to(wanted, games.text_of(wanted)) {
     hush()
   }
 }
@@ -112,10 +115,10 @@ pub fn shout(word: Word, extent: Extent) {
 
   made = outcome else return
   @echo = made
-  if @play.puzzle is :built(built) { saved.list_first(built) }
-  saved.keep_game(@play)
+  if @play.puzzle is :built(built) { entries.list_first(built) }
+  games.keep(@play)
   if @play.win() is some(win) {
-    @is_win_unlisted = not saved.record_win(win) and not saved.has_failed
+    @is_win_unlisted = not saved.record_win(win) and not results.has_failed
   }
 
   sound.play(tune.notes_for(@play.game, made))
@@ -150,11 +153,11 @@ fn reopen(wanted: Puzzle) {
 // Only a move saves the game, so a tab that's just looking can't replace another tab's.
 fn finish_step() {
   // If another tab has forgotten this street, its game mustn't be saved where nobody can see it.
-  if @puzzle is :built(built) and @game.is_in_progress() and not saved.is_listed(built) {
-    saved.list_first(built)
+  if @puzzle is :built(built) and @game.is_in_progress() and not entries.is_listed(built) {
+    entries.list_first(built)
   }
 
-  saved.keep_game(@play)
+  games.keep(@play)
   hush()
 }
 

@@ -1,8 +1,8 @@
 import test_tabs { BrowserTab, css, open_tab, role, wait }
-import ./built { address_of }
-import ./driving { built_listed, choose, games_listed, play, say_yes, score }
-import ./samples { grans_street }
-import ./storage_keys { is_entry_key, results_key }
+import ../built { address_of }
+import ../driving { built_listed, choose, games_listed, play, say_yes, score }
+import ../samples { grans_street }
+import ../storage_keys { is_entry_key, results_key }
 
 with test_tabs
 
@@ -18,7 +18,7 @@ fn shout_on(tab: BrowserTab, draft: Draft, shouts: Str) {
   play(tab, shouts)
 }
 
-fn forget(tab: BrowserTab, name: Str) {
+fn ask_and_forget(tab: BrowserTab, name: Str) {
   tab.click("Forget {name}")
   say_yes(tab)
 }
@@ -62,12 +62,12 @@ test "Forget asks first, and removes just that street, its best and its game" {
   tab.click("Forget Turned")
   tab.click("Cancel")
   expect built_listed(tab).size == 2
-  forget(tab, "Turned")
+  ask_and_forget(tab, "Turned")
   expect built_listed(tab) == ["Gran's Row | Par 4, best 4 | 1 shout in"]
 
   // That was the street on show, so an Undo mustn't bring its game back.
   expect score(tab)[0] == "0" and tab.is_disabled("Undo")
-  forget(tab, "Gran's Row")
+  ask_and_forget(tab, "Gran's Row")
   expect built_listed(tab) == [] and tab.stored_keys(:local) == [results_key]
   expect tab.stored(:local, results_key) == `{"best":{"street-1":2}}`
   tab.visit("/{address_of(grans_street())}")
@@ -80,7 +80,7 @@ test "two tabs share the list, and a tab keeps its game of a street that the oth
   one.click("Streets")
   shout_on(other, turned_street(), "1L 1L")
   expect built_listed(one) == ["Turned | Par 6 | 2 shouts in", "Gran's Row | Par 4 | 1 shout in"]
-  forget(one, "Turned")
+  ask_and_forget(one, "Turned")
   expect score(other)[0] == "2" and built_listed(one).size == 1
   other.click("Undo")
   expect built_listed(one)[0] == "Turned | Par 6 | 1 shout in"
