@@ -79,6 +79,21 @@ test("games make way in order: the nights', the built streets', and then the twe
   }
 })
 
+test("no game makes way for the slot's spare copy of damaged results", async t => {
+  const tab = await open_tab(t, "/?street=3")
+  await tab.play("1R")
+  await tab.visit("/?street=4")
+  await tab.play("1L")
+  await tab.run(() => localStorage.setItem("left-a-bit.progress", `{"best":{"x":-1}}`))
+  await tab.visit("/?street=1")
+  await tab.run(fill_up, 0)
+  await tab.play("2L 2L")
+  deepEqual(await tab.run(() => Object.keys(localStorage).sort()), [
+    "left-a-bit.game.street-4", "left-a-bit.progress", "other",
+  ])
+  deepEqual(await alerts(tab), [])
+})
+
 test("a win whose entry in Streets is refused says so once, under the name, until Undo", async t => {
   const tab = await open_tab(t, first_draft())
   await tab.run(refuse_storing, "left-a-bit.listed.")

@@ -34,7 +34,7 @@ h2 small { color: var(--haze); font: 0.9rem var(--font-sans); white-space: nowra
 }
 
 .story p { margin: 0 }
-.story .refusal { color: var(--blocked); font-weight: bold }
+.refusal, .unsaved { color: var(--blocked); font-weight: bold }
 
 /* What's in the footer is sized by the footer's width, which may be much less than the window's. */
 footer {

@@ -122,8 +122,9 @@ view Masthead() {
         if session.stand_in is not none {
           <p class="refusal" role="alert">"That link doesn't hold a playable street"</p>
         }
-        if session.is_win_unlisted {
-          <p class="refusal" role="alert">"Your changes couldn't be saved on this device."</p>
+        // An unsaved best has the slot's own notice, in the same words.
+        if session.unsaved == :entry {
+          <p class="unsaved" role="alert">"Your changes couldn't be saved on this device."</p>
         }
         <p>{session.level.story}</p>
       </div>

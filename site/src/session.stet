@@ -9,7 +9,7 @@ import ./puzzle { Puzzle, built_named, night_named, street_named }
 import ./saved/entries
 import ./saved/games
 import ./saved/results
-import ./saved/saved
+import ./saved/saved { Unsaved }
 import ./shouting { Extent, Word }
 import ./sound
 import ./tune
@@ -36,8 +36,8 @@ pub var echo: Echo? = none
 
 pub var shows_result = false
 
-// A built street's best may fit where its entry in Streets doesn't, and no notice comes of that.
-pub var is_win_unlisted = false
+// What the browser wouldn't store of the win that's on show.
+pub var unsaved: Unsaved? = none
 
 // The builder hides the puzzle, and leaves it as it is.
 pub var is_building = asks_for_builder()
@@ -117,10 +117,7 @@ pub fn shout(word: Word, extent: Extent) {
   @echo = made
   if @play.puzzle is :built(built) { entries.list_first(built) }
   games.keep(@play)
-  if @play.win() is some(win) {
-    @is_win_unlisted = not saved.record_win(win) and not results.has_failed
-  }
-
+  if @play.win() is some(win) { @unsaved = saved.record_win(win) }
   sound.play(tune.notes_for(@play.game, made))
 }
 
@@ -165,5 +162,5 @@ fn finish_step() {
 fn hush() {
   @echo = none
   @shows_result = false
-  @is_win_unlisted = false
+  @unsaved = none
 }

@@ -8,7 +8,7 @@ import ../puzzle { Puzzle }
 
 const listing_prefix = "left-a-bit.listed."
 
-pub fn listing_key(draft: Draft) -> Text { "{listing_prefix}{built_key(draft)}" }
+fn listing_key(draft: Draft) -> Text { "{listing_prefix}{built_key(draft)}" }
 
 // Listing a street can't replace a game or the results, and Forget removes the game that's its own.
 pub proof fn listings_are_kept_apart(built: Built, other: Puzzle) {
@@ -34,11 +34,8 @@ pub fn is_listed(built: Built) -> Bool { Storage.get(:local, listing_key(built.d
 pub fn list_first(built: Built) -> ignorable Bool {
   claim before Storage.set(_, key, _) { key == listing_key(built.draft) }
 
-  Storage.set(:local, listing_key(built.draft), first_listing(built))
-}
-
-pub fn first_listing(built: Built) -> Text {
-  listing.text_of(built, (listings().first()?.turn else 0) + 1)
+  turn = (listings().first()?.turn else 0) + 1
+  Storage.set(:local, listing_key(built.draft), listing.text_of(built, turn))
 }
 
 pub fn forget(draft: Draft) { _ = Storage.set(:local, listing_key(draft), none) }

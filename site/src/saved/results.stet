@@ -11,14 +11,17 @@ live slot = storage.slot(progress_key, Progress(), from_text: Progress.read)
 
 pub live progress = @slot.value
 
-// Whether the browser refused the latest change to the results, which the slot's notice then says.
-pub live has_failed = @slot.has_failed
-
 pub fn best(puzzle: Puzzle) -> Size? { @progress.best_of(puzzle) }
 
-pub fn record(win: Win) { @slot.change(it => it.record(win)) }
+// Returns false if the browser wouldn't store it. The slot then puts up a notice, and keeps the win
+// for this visit.
+pub fn record(win: Win) -> Bool {
+  @slot.change(it => it.record(win))
+  not @slot.has_failed
+}
 
-// Only a save of its own takes the slot's notice down.
+// This is for results that have been stored directly. It needs no more room, but only a save of its
+// own takes the slot's notice down.
 pub fn save_again() {
   @slot.read_again()
   @slot.set(copy @progress)
