@@ -85,7 +85,7 @@ view Page() {
 
 view Playing() {
   <Scene
-    key="{session.puzzle.key()} {session.returns}"
+    key={session.picture_key}
     game={session.game}
     shouter={session.shouter}
     echo={session.echo}

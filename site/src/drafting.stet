@@ -61,7 +61,7 @@ pub fn change_street(level: Level) {
   if @workshop.would_lose_work(incoming) { @offered = incoming } else { build_on(incoming) }
 }
 
-// A yes is for the draft that the question names, so if another tab changes that, it asks afresh.
+// A yes is for the draft that the question names, so if another tab renames that, it asks afresh.
 task ask_to_replace {
   run while @offered is not none
   restart on @draft.title()
@@ -69,8 +69,13 @@ task ask_to_replace {
   name = @draft.title()
   is_sure = await question.ask("Replace your draft “{name}”?", "Replace")
   @slot.read_again()
-  if is_sure and @draft.title() != name { return }
-  if @offered.take() is some(incoming) and is_sure { build_on(incoming) }
+  if not is_sure {
+    @offered = none
+  } else if @draft.title() != name {
+    // This tab has only now heard of a new name. The offer stands, so `restart on` asks again.
+  } else if @offered.take() is some(incoming) {
+    build_on(incoming)
+  }
 }
 
 fn build_on(take incoming: Draft) {

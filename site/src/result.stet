@@ -6,7 +6,7 @@ import ./saved/results
 import ./session
 import ./stars { StarRow }
 
-table verdict(stars: Stars) -> Str {
+table headline(stars: Stars) -> Str {
   3    => "In time for kick-off!"
   2    => "Only missed the first goal."
   else => "There's still the second half."
@@ -19,7 +19,7 @@ pub view Result(on.browse) {
   <section class="result" aria-label="Result">
     <div class="earned"><StarRow earned={@stars}/></div>
     <div role="status">
-      <h2>{verdict(@stars)}</h2>
+      <h2>{headline(@stars)}</h2>
       <p>
         "Every screen clear in {@shouts.with_noun("shout", "shouts")}. "
         if @stars == 3 { "It can't be done in fewer." } else { "Par is {session.level.par}." }

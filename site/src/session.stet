@@ -45,8 +45,11 @@ pub var is_building = asks_for_builder()
 // The puzzle that's on show in place of a link that was refused.
 pub var stand_in: Puzzle? = none
 
-// The picture is drawn afresh each time that a game is reopened, so nothing moves.
-pub var returns = 0
+var times_reopened = 0
+
+// The picture is drawn afresh whenever this changes, so no aerial is seen to turn from where
+// another game had it.
+pub live picture_key = "{@puzzle.key()} {@times_reopened}"
 
 // What's said and acted out is about the game on show.
 tested claim if @shows_result { @play.game.is_won() }
@@ -122,15 +125,15 @@ pub fn shout(word: Word, extent: Extent) {
 }
 
 pub fn step_back() {
-  if @play.undo() { finish_step() }
+  if @play.undo() { keep_move() }
 }
 
 pub fn step_forward() {
-  if @play.redo() { finish_step() }
+  if @play.redo() { keep_move() }
 }
 
 pub fn start_over() {
-  if @play.restart() { finish_step() }
+  if @play.restart() { keep_move() }
 }
 
 pub fn ask_for_hint() { @play.ask_for_hint() }
@@ -143,12 +146,13 @@ pub fn forget(draft: Draft) {
 // Drops the game that's on show for the saved one, even if they're of the same puzzle.
 fn reopen(wanted: Puzzle) {
   @play = resumed(wanted)
-  @returns += 1
+  @times_reopened += 1
   hush()
 }
 
-// Only a move saves the game, so a tab that's just looking can't replace another tab's.
-fn finish_step() {
+// Saves the game after an Undo, a Redo or a Restart. Only a move saves one, so a tab that's just
+// looking can't replace another tab's.
+fn keep_move() {
   // If another tab has forgotten this street, its game mustn't be saved where nobody can see it.
   if @puzzle is :built(built) and @game.is_in_progress() and not entries.is_listed(built) {
     entries.list_first(built)

@@ -22,18 +22,18 @@ pub fn Workshop.make(edit self, change: Edit) {
 }
 
 pub fn Workshop.add_to_step(edit self, change: Edit) {
-  // Typing and moving are never one step.
-  if @before_step is some(before)
-      and if change is :rename(_) {
-        before.street != @draft.street
-      } else {
-        before.name != @draft.name
-      } {
-    @finish_step()
-  }
-
+  if not @can_join_step(change) { @finish_step() }
   if @before_step is none { @before_step = @draft }
   @draft.apply(change)
+}
+
+// Typing and moving are never one step.
+fn Workshop.can_join_step(self, change: Edit) -> Bool {
+  before = @before_step else return true
+  match change {
+    :rename(_) => before.street == @draft.street
+    else => before.name == @draft.name
+  }
 }
 
 // Copies another street over the draft, as one step.
