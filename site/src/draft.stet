@@ -2,8 +2,8 @@
 import unicode
 import ./levels { levels }
 import ./limits {
-  first_mast, is_name, is_within_limits, lamp_near, landmark_near, max_landmarks, max_name_length,
-  second_mast,
+  first_mast, is_name, is_within_limits, lamp_margin, lamp_near, landmark_near, max_landmarks,
+  max_name_length, second_mast,
 }
 import ./sight { Notch, Point }
 import ./street { Facing, House, Landmark, Street, Transmitter, Voice, max_houses }
@@ -11,6 +11,10 @@ import ./street { Facing, House, Landmark, Street, Transmitter, Voice, max_house
 pub const default_name = "My street"
 
 const new_house = House { facing: :away, voice: :ordinary, start: 0, aerial_y: 404 }
+
+// How far from the top a new lamp and a new blimp go. Other landmarks stand on the hillside.
+const new_lamp_y = 90
+const new_blimp_top = 140
 
 // It's checked whenever one is made.
 type Name = Text where is_name(it)
@@ -104,7 +108,7 @@ pub fn Draft.apply(edit self, change: Edit) {
     :set_start(house, start) => @street.houses[house].start = start
     :add_transmitter => {
       only = copy @street.transmitters[0]
-      lamp = lamp_near(roomiest_x(@street, 60), 90, width)
+      lamp = lamp_near(roomiest_x(@street, lamp_margin), new_lamp_y, width)
       @street.transmitters = if only.name == first_mast {
         [only, Transmitter { name: second_mast, lamp }]
       } else {
@@ -113,7 +117,7 @@ pub fn Draft.apply(edit self, change: Edit) {
     }
     :add_landmark(landmark) => {
       left = roomiest_x(@street, landmark.width / 2) - landmark.width / 2
-      @street.obstacles.push(landmark_near(landmark, left, 140, width))
+      @street.obstacles.push(landmark_near(landmark, left, new_blimp_top, width))
     }
     :move(:transmitter(index), x, y) => @street.transmitters[index].lamp = lamp_near(x, y, width)
     :move(:landmark(index), x, y) => {

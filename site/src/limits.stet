@@ -1,6 +1,6 @@
 // What a built street may have. The limits keep its picture legible, and allow every other street.
 import ./sight { Area, Point }
-import ./street { House, Landmark, Obstacle, Street, Transmitter, terrace_y }
+import ./street { House, Landmark, Obstacle, Street, Transmitter, max_houses, street_width, terrace_y }
 
 pub const max_name_length = 30
 pub const max_landmarks = 3
@@ -8,6 +8,13 @@ pub const max_landmarks = 3
 // A street has either of these transmitters, or both in this order.
 pub const first_mast = "Crow Moor"
 pub const second_mast = "Beacon Hill"
+
+// How near a lamp may come to each end of the street. The claims below have their own numbers.
+pub const lamp_margin = 60
+
+// Even the shortest street has room for any piece, and no place in the longest is off the picture.
+const least_width = street_width(1)
+const most_width = street_width(max_houses)
 
 pub fn is_name(text: Str) -> Bool {
   text.char_count() <= max_name_length and not text.has_controls()
@@ -46,16 +53,16 @@ pub fn is_landmark_inside(obstacle: Obstacle, width: Int) -> Bool {
 
 // The nearest place to (x, y) that a lamp can have, in a street of this width.
 pub fn lamp_near(x: Int, y: Int, width: Int) -> Point {
-  require 230 <= width <= 1080
+  require least_width <= width <= most_width
   claim is_lamp_inside(result, width)
   claim if 60 <= x <= width - 60 and 70 <= y <= 180 { result.x == x and result.y == y }
 
-  Point { x: x.clamp(60, width - 60), y: y.clamp(70, 180) }
+  Point { x: x.clamp(lamp_margin, width - lamp_margin), y: y.clamp(70, 180) }
 }
 
 // The same for the top left corner of a landmark.
 pub fn landmark_near(landmark: Landmark, x: Int, y: Int, width: Int) -> Obstacle {
-  require 230 <= width <= 1080
+  require least_width <= width <= most_width
   claim result.landmark == landmark and is_landmark_inside(result, width)
   claim every wanted: Obstacle {
     if wanted.landmark == landmark

@@ -7,7 +7,7 @@ pub const max_houses = 6
 pub const house_width = 170
 
 // The picture has this much room beside the first house and the last.
-pub const verge = 30
+const verge = 30
 
 // Buildings stand on the hillside behind the roofs, at this height.
 pub const terrace_y = 316
@@ -57,13 +57,18 @@ pub fn Reception.transmitter(self) -> Transmitter? {
   }
 }
 
-pub fn Street.width(self) -> Int { @houses.size * house_width + 2 * verge }
+pub fn street_width(houses: Int) -> Int { houses * house_width + 2 * verge }
+
+pub fn Street.width(self) -> Int { street_width(@houses.size) }
+
+// Where a house's left wall is.
+pub fn house_left(house: Int) -> Int { verge + house * house_width }
 
 // The point that a house's aerial turns about.
 pub fn Street.aerial(self, house: Int) -> Point {
   require 0 <= house < @houses.size
 
-  Point { x: verge + house * house_width + house_width / 2, y: @houses[house].aerial_y }
+  Point { x: house_left(house) + house_width / 2, y: @houses[house].aerial_y }
 }
 
 // A screen is clear when its aerial points at an unblocked transmitter, and only then.

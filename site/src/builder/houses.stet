@@ -4,7 +4,7 @@ import widgets/tabs
 import ./parts { EditButton, Section }
 import ../drafting
 import ../sight { notch_count }
-import ../street { Facing, Voice, house_width, verge }
+import ../street { Facing, Voice, house_left, house_width }
 import ../wording
 
 table facing_label(facing: Facing) -> Str {
@@ -73,7 +73,7 @@ pub view HouseTarget(house: Int, is_chosen: Bool, on.choose) {
     class="house-target"
     class.chosen={is_chosen}
     role="presentation"
-    x={verge + house * house_width}
+    x={house_left(house)}
     y="320"
     width={house_width}
     height="440"

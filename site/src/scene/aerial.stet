@@ -3,6 +3,9 @@ import ./dial { Dial, dial_radius }
 import ../game { Game }
 import ../sight { Area, Point, notch_count }
 
+// From the hub down to the ridge of the roof.
+pub const pole_length = 152
+
 pub view Aerial(game: Game, house: Int) {
   live dial = Dial(game.street, house)
   live centre = game.street.aerial(house)
@@ -22,7 +25,7 @@ pub view Aerial(game: Game, house: Int) {
         }
       </g>
     }
-    <path class="pole" d="M 0 0 V 152"/>
+    <path class="pole" d="M 0 0 V {pole_length}"/>
     <g class="rods" style.rotate="{@angle}deg">
       <path d="M 0 32 V -36 M -21 30 H 21 M -17 15 H 17 M -13 -12 H 13 M -10 -24 H 10"/>
       <path class="tip" d="M 0 -47 L 7 -34 H -7 Z"/>

@@ -1,11 +1,15 @@
 // A house, from its chimney to its doorstep. It's drawn with its left wall at x = 0.
-import ./helper { Helper }
+import ./aerial { pole_length }
+import ./helper { Helper, helper_to_pole }
 import ./room { Room }
 import ../street { House, house_width }
 
 const pavement_y = 750
 
-pub fn ridge_y(house: House) -> Int { house.aerial_y + 152 }
+// The pole is in the middle of the roof.
+const helper_x = house_width / 2 - helper_to_pole
+
+pub fn ridge_y(house: House) -> Int { house.aerial_y + pole_length }
 
 pub view Building(house: House, number: Int, is_clear: Bool) {
   live ridge = ridge_y(house)
@@ -25,7 +29,9 @@ pub view Building(house: House, number: Int, is_clear: Bool) {
   <text class="door-number" x="148" y="698">{number}</text>
   <circle class="knob" cx="157" cy="714" r="2"/>
   <Room voice={house.voice} is_clear={is_clear}/>
-  <g transform="translate(56 {@ridge - 3})"><Helper facing={house.facing} number={number}/></g>
+  <g transform="translate({helper_x} {@ridge - 3})">
+    <Helper facing={house.facing} number={number}/>
+  </g>
 }
 
 pub view Bricks() {

@@ -1,6 +1,9 @@
 // The helper on a roof. He's drawn from the point between his feet, with the pole to our right.
 import ../street { Facing }
 
+// He stands an arm's length from the pole, with a glove on it.
+pub const helper_to_pole = 29
+
 pub view Helper(facing: Facing, number: Int) {
   <g class="helper {facing.name}">
     <path class="legs" d="M -9 0 L -6 -24 H 6 L 9 0"/>
@@ -22,7 +25,7 @@ view Back(number: Int) {
   <path class="strands" d="M -7 -65 q 0 5 2 9 M 0 -65 v 10 M 7 -65 q 0 5 -2 9"/>
   <path class="hat" d="M -15.5 -67 a 15.5 15.5 0 0 1 31 0 Z"/>
   <circle class="bobble" cy="-84" r="4.5"/>
-  <Gloves left_x={-29}/>
+  <Gloves left_x={-helper_to_pole}/>
 }
 
 view Front() {
@@ -32,7 +35,7 @@ view Front() {
   <path class="eyes" d="M -5.5 -65 v 0.5 M 5.5 -65 v 0.5"/>
   <path class="smile" d="M -5 -57.5 q 5 4.5 10 0"/>
   <path class="scarf" d="M -10 -47 H 10 M 6 -46 V -30"/>
-  <Gloves left_x={29}/>
+  <Gloves left_x={helper_to_pole}/>
 }
 
 // The gloves are the colors of the two shouts, to show which way is his left.

@@ -1,6 +1,8 @@
 // Where the L and R markers go. Each is beside its notch, in the best place that leaves the
 // helper, the green and blocked notches and the other markers in view.
+import ./aerial { pole_length }
 import ./dial { Dial, dial_radius, offset_at }
+import ./helper { helper_to_pole }
 import ../game { Game }
 import ../shouting { Word, turn_for }
 import ../sight { Notch, notch_count }
@@ -60,11 +62,12 @@ pub fn markers_for(game: Game, window: Int) -> List<Marker> {
 }
 
 fn things_to_see(street: Street) -> List<Disc> {
+  (feet_x, feet_y) = (-F64(helper_to_pole), F64(pole_length))
   var discs = List<Disc>()
   for roof in 0..street.houses.size {
     // The helper's head, and then his body and gloves.
-    discs.push(disc_at(street, roof, (-29.0, 82.0), 20.0))
-    discs.push(disc_at(street, roof, (-29.0, 120.0), 38.0))
+    discs.push(disc_at(street, roof, (feet_x, feet_y - 70.0), 20.0))
+    discs.push(disc_at(street, roof, (feet_x, feet_y - 32.0), 38.0))
     dial = Dial(street, roof)
     for notch in 0..notch_count {
       if street.reception(roof, notch) is :nothing { continue }

@@ -10,7 +10,7 @@ import ./room { Snow, room_height, room_width, room_x, room_y }
 import ./voices { Bubbles, Forecast }
 import ../echo { Echo, seconds_to_turn }
 import ../game { Game }
-import ../street { Street, house_width, verge }
+import ../street { Street, house_left, house_width }
 import ../wording
 
 const picture_height = 740
@@ -79,7 +79,7 @@ view Picture(game: Game, echo: Echo?, has_fireworks: Bool, front: view(Int), chi
       >
         <Beam game={game} house={index}/>
         <Aerial game={game} house={index}/>
-        <g transform="translate({verge + index * house_width} 0)">
+        <g transform="translate({house_left(index)} 0)">
           <Building house={house} number={index + 1} is_clear={@pictures[index]}/>
           front(index)
         </g>

@@ -1,18 +1,19 @@
 // Shouts in the picture: where the next one would go, and the last one on its way down the street.
 import ./building { ridge_y }
 import ./dial { translation }
+import ./helper { helper_to_pole }
 import ./markers { Marker }
 import ./room { room_width, room_x, room_y }
 import ../echo { Echo, relay_of }
 import ../game { Game }
-import ../street { Street, house_width, verge }
+import ../street { Street, house_left }
 import ../wording { cry }
 
-fn window_x(house: Int) -> Int { verge + house * house_width + room_x + room_width / 2 }
+fn window_x(house: Int) -> Int { house_left(house) + room_x + room_width / 2 }
 
 // The point between a helper's feet.
 fn feet(street: Street, roof: Int) -> (Int, Int) {
-  (street.aerial(roof).x - 29, ridge_y(street.houses[roof]))
+  (street.aerial(roof).x - helper_to_pole, ridge_y(street.houses[roof]))
 }
 
 // How a shout from the window would reach this roof, and where each word would turn its aerial.
