@@ -1,4 +1,5 @@
 @import "stet/look";
+@import "./layout.css";
 
 @palette { color: #5b6ee1 }
 
@@ -21,6 +22,9 @@
   --background: var(--night);
   --popover: light-dark(white, #161b47);
 }
+
+/* The button that leads on from a result or from the builder. */
+.onward { border: none; background: var(--signal); color: var(--ink); font-weight: bold }
 
 @media (prefers-reduced-motion: reduce) {
   .stage *, .result { animation: none !important; transition: none !important }

@@ -72,6 +72,7 @@ var popup: Popup? = none
 view Page() {
   <main
     class="game dark"
+    class.playing={not session.is_building}
     class.building={session.is_building}
     on.keydown={if session.is_building { drafting.press(event) } else { keys.press(event) }}
   >

@@ -51,19 +51,3 @@
 }
 
 .tools :global(svg) { width: 1.25rem; height: 1.25rem }
-
-/* In a short window, the buttons make room for their second row, so that the picture needn't. */
-@media (height < 40rem) {
-  .shouts { row-gap: 0.5rem }
-  .shout, .tools button { height: 2.75rem }
-  .keep-going { height: 2rem }
-}
-
-/* With larger text on a phone, the words take two lines, and the megaphone leaves them its room. */
-@media (width < 20rem) {
-  .score, .tools { justify-content: space-evenly }
-  .shouts { grid-template-columns: repeat(2, minmax(0, 1fr)); column-gap: 0.5rem }
-  .shout, .keep-going { white-space: normal; line-height: 1.1 }
-  .shout :global(svg) { display: none }
-  .keep-going { height: 2.5rem }
-}

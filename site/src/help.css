@@ -19,9 +19,3 @@ p { margin: 0; color: var(--haze) }
 .note + .note { margin-top: 0.5rem }
 .keys { margin-top: 1rem; padding-top: 1rem; border-top: 1px solid #343a78 }
 .sheet { display: grid; grid-template-columns: repeat(2, 1fr); gap: 0 2rem; margin: 0.5rem 0 0 }
-
-/* With larger text on a phone, each picture goes above its rule. */
-@media (width < 20rem) {
-  li { grid-template: none / minmax(0, 1fr) }
-  svg { grid-area: 1 / 1; width: 5rem }
-}

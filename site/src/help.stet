@@ -57,7 +57,7 @@ pub view Help(on.close) {
 }
 
 view Rule(title: Str, children: view()) {
-  <li><h3>{title}</h3>children()</li>
+  <li class="rule"><h3>{title}</h3>children()</li>
 }
 
 view Window(voice: Voice, is_clear: Bool) {

@@ -12,15 +12,11 @@
 .earned { display: flex; font-size: clamp(1.6rem, 7cqi, 2.4rem) }
 h2 { margin: 0; font: bold clamp(1.1rem, 5cqi, 1.5rem) var(--font-heading) }
 p { margin: 0.15rem 0 0; color: var(--haze) }
-.row { justify-content: center }
-.row > * { height: 2.9rem; padding: 0 clamp(0.6rem, 3cqi, 1.1rem); font-size: 1rem }
-.row > button { background: #262c66 }
-.row > .onward { border: none; background: var(--signal); color: var(--ink); font-weight: bold }
 
 /* A scrollbar mustn't push a button onto a second line, which would keep the scrollbar there. */
-@media (width >= 20rem) {
-  .row { flex-wrap: nowrap }
-}
+.row { flex-wrap: nowrap; justify-content: center }
+.row > * { height: 2.9rem; padding: 0 clamp(0.6rem, 3cqi, 1.1rem); font-size: 1rem }
+.row > :not(.onward) { background: #262c66 }
 
 @keyframes rise {
   from { opacity: 0; translate: 0 1rem }

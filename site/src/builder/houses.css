@@ -7,10 +7,3 @@
 
 .house-target { fill: transparent; cursor: pointer; -webkit-tap-highlight-color: transparent }
 .house-target.chosen { stroke: var(--left); stroke-width: 3; stroke-dasharray: 10 8 }
-
-/* With larger text on a phone, the tabs take two rows, and each field a row of its own. */
-@media (width < 20rem) {
-  .doors { flex-wrap: wrap }
-  .fields { grid-template-columns: minmax(0, 1fr) }
-  .start { display: grid }
-}

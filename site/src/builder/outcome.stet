@@ -31,7 +31,7 @@ pub view Outcome() {
     @finding = await worker.run(() => Finding(asked)) else Finding(asked)
   }
 
-  <footer>
+  <footer class="outcome">
     <p class="verdict" class.playable={@verdict is some(:par(_))} role="status">
       if @verdict is some(known) { {wording.verdict_text(known)} } else { "Working out the par…" }
     </p>

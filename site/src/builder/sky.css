@@ -9,11 +9,3 @@ li .icon { width: 2.25rem; height: 2.5rem; padding: 0; touch-action: manipulatio
 .left :global(svg) { rotate: 180deg }
 .up :global(svg) { rotate: -90deg }
 .down :global(svg) { rotate: 90deg }
-
-/* With larger text on a phone, a piece's buttons go under its name. */
-@media (width < 20rem) {
-  li { grid-template-columns: repeat(5, minmax(0, 2.25rem)) }
-  li .icon { width: 100%; min-width: 0 }
-  .piece-name { grid-column: 1 / -1 }
-  .remove { grid-column: 5 }
-}

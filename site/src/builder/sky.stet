@@ -33,7 +33,7 @@ view PieceRow(piece: Piece) {
     :landmark(index) => drafting.draft.street.obstacles.get(index)?.landmark == :blimp
   }
 
-  <li>
+  <li class="piece">
     <div class="piece-name">{label}<small>"{place.x}, {place.y}"</small></div>
     for heading in Heading.all if heading.dy == 0 or can_rise {
       <button

@@ -4,11 +4,6 @@
   user-select: none;
 }
 
-/* On a phone the picture is small, so its markers and notches grow. markers.stet leaves them room. */
-@media (width < 50rem) or (height < 32rem) {
-  .stage { --small-parts: 1.6 }
-}
-
 .stage > svg {
   position: absolute;
   inset: 0;
