@@ -4,10 +4,11 @@ import { deepEqual } from "node:assert/strict"
 import { test } from "node:test"
 import { open_tab } from "./support/chromium.mjs"
 import { test_every_screen } from "./support/screens.mjs"
+import { changes_of } from "./support/sizes.mjs"
 
 // The layout changes at sizes that grow with the text, so these are phones and then those sizes.
 test_every_screen([18, 20, 24].flatMap(text => {
-  const changes = [20, 35.5, 50].map(rems => rems * text)
+  const changes = changes_of("width").map(rems => rems * text)
   return [320, 360, 390, changes[0] - 1, ...changes].flatMap(width => {
     return [256, 32 * text, 1000].map(height => [text, width, height])
   })
