@@ -1,120 +1,214 @@
 # Left a Bit
 
-A puzzle in a web page. It's the night of the big match, every television in the street shows snow,
-and there's a helper on every roof. Pick an open window and shout left or right. Everyone who hears
-turns his aerial one notch, by his own idea of left. Get every screen clear at once, in as few
-shouts as you can.
+Left a Bit is a puzzle that you play in a web page. It's the night of the big match, the televisions
+in the street show snow, and there's a helper on every roof. You pick an open window and shout left
+or right. Every helper who hears turns his aerial one notch, by his own idea of left. You win when
+every screen is clear at once, and the fewer shouts that takes, the more stars you earn.
 
-There are twelve streets, and a new one for every night. Click a house and then a shout, or press
-its door number and then ← or →. "Keep going", or Shift with an arrow, shouts until the picture
-comes. Undo and hints cost nothing. Your best results and your games in progress are kept in the
-browser. To share a street, send its address. An address that names no street changes to that of the
-first one you haven't won, or of tonight's once you've won all twelve. You can also build a street
-of your own, and send its link to a friend.
+There are twelve streets, and a new one for every night. You can also build a street of your own.
+To share any street, send its address. Your results and games are kept in your browser.
 
-    stet run --watch       # serves it at http://127.0.0.1:8080
-    stet test --scripts    # needs Node 22.15 or later, and Chromium
+## Run it, and win street 1
+
+You need Stet, the language that it's written in, and Node 22.15 or later. Run this in the project's
+folder:
+
+    stet run --watch
+
+1. Open http://127.0.0.1:8080/?street=1. Each roof has a dial, whose green notch gives a picture.
+2. Click the middle house, No. 2. The page says "No. 2 will be heard on roofs 1 to 3."
+3. Click "Left a bit!" twice. All three aerials reach their green notches, and the page says "In
+   time for kick-off!" and gives you three stars.
+
+On a keyboard, that's 2 and then ← twice. "Keep going", or Shift with an arrow, shouts until the
+picture comes. Undo and hints cost nothing.
+
+## What's proved, and what's only tested
+
+**The game's logic is proved,** for every street and every position. That covers what a shout does,
+what counts as a win, the pars and hints, the limits on a built street, and the text that's saved or
+put in a link. The proofs about a night assume that the search for its street ends. Those about a
+link's code assume that writing and reading it don't panic.
+
+**The page is only tested.** That covers its buttons, keys, words, drawing, layout and sound, and
+what the browser really keeps. So it's only tested that the page draws the game as it stands,
+records every win, and saves and reads the right things, over a reload, in two tabs and in a storage
+that's full or refuses. Each rule below is listed as one or the other.
+
+The claims could share a mistake with the code, so model.tests has the game over again, with none of
+the program's rules. It's compared with lines of sight, shouts, Keep going, the twelve pars, a month
+of nights, and the solver on generated streets of up to six houses.
+
+**Some things are neither.** Stet's pages are experimental, and this one has been tried only in
+Chromium. Nobody has listened to the sound or tried a screen reader, though tests read what each is
+given. Only Keep going's animations are tested, and the others were checked by hand.
+
+    stet prove             # proves the claims
+    stet test --scripts    # runs the tests, which need Chromium
     stet release           # writes the site to site/dist, which works from any folder
-
-It's written in Stet, whose pages are experimental. It has been tried only in Chromium.
 
 ## The rules
 
-From the brief:
+### Shouts and screens
 
-- Every helper who hears a shout turns exactly one notch, however many times it reaches him.
-- A household with a clear picture shuts its window, and its helper repeats shouts to the next roof.
-- Who relays is decided by the pictures before the shout.
-- A screen is clear only when its aerial points at an unblocked transmitter.
+These are proved:
 
-Where the brief is silent:
-
+- A shout is taken from any open window, and from no other. One that's refused changes nothing.
+- A shout carries to its own roof and next door. Gran's reaches only her own roof, and the megaphone
+  carries two doors.
+- A household with a clear picture shuts its window, and its helper relays the word that he hears
+  one roof each way. Who relays is decided by the pictures before the shout.
+- Every helper who hears turns exactly one notch, however many times the shout reaches him, and no
+  other aerial moves. A relay obeys too, so he can lose the picture, and his window then opens.
 - Left is anticlockwise for a helper with his back to you, and clockwise for one who faces you.
-- A shout reaches its own roof and next door. Gran's reaches only her own, and the megaphone carries
-  two doors. A relay goes one roof each way, and repeats the word that was shouted.
-- Nobody can shout from a shut window. Its helper still obeys, so the picture can be lost again, and
-  the window then opens.
-- An aerial has eight notches, and points at a transmitter when it's on the notch nearest to that
-  bearing. The dial is drawn with that notch on the true bearing, unless that would bring two
-  transmitters' notches within 25 degrees. Those two are then drawn that far apart. A third notch
-  between two transmitters' can be about 23 degrees from each.
-- Where two transmitters share a roof's notch, it's green if either is unblocked, and the aerial and
-  the beam are drawn to an unblocked one.
-- A transmitter is blocked if the straight line to it touches a landmark's rectangle.
-- Par is the fewest shouts that win. It earns three stars, up to three more shouts earn two, and any
-  other win earns one. A win by hints earns its stars like any other.
-- Any night can be played, even a future one, and its win counts.
-- Undo goes back as far as 1,000 steps, and a Restart is one of them.
-- A saved result that's damaged, or under par, counts as no result, and the others are kept. If a
-  name is repeated, its last entry counts. If the saved text can't be read at all, the page starts
-  afresh and the next win puts that text aside, under `left-a-bit.progress.unread`. Text that isn't
-  JSON is only put aside, and never searched for results.
-- Of two wins in two tabs at the same instant, one may be lost.
+  Right is the other way.
+- An aerial has eight notches. A screen is clear just when its aerial is on the notch nearest to the
+  bearing of an unblocked transmitter, and it's such a transmitter that the screen is said to
+  receive. The game is won just when every screen is clear.
+- A transmitter is blocked just when the straight line to it touches a landmark's rectangle.
 
-Keep going:
+These are only tested:
 
-- "Keep going left!" and "Keep going right!" turn the picked house's aerial by that word as far as
-  the first notch that gives it a picture, past any blocked one. With no window picked, or a shut
+- Each aerial is drawn where the rules have it. The claims about sight take its place from the code.
+- A transmitter's notch is drawn on its true bearing, unless that would bring it within 25 degrees
+  of the other transmitter's. Those two are then drawn that far apart. A third notch between two
+  transmitters' can be about 23 degrees from each.
+- Where two transmitters share a notch, it's green if either is unblocked, and the aerial and the
+  beam are drawn to an unblocked one.
+- The L and R markers keep off faces, notches and each other, and beams keep off names.
+- The result and the speech bubbles go when their position does.
+
+### Keep going
+
+These are proved:
+
+- "Keep going left!" and "Keep going right!" repeat that shout from the picked window, as far as the
+  first notch that gives its house a picture, past any blocked one. With no window picked, or a shut
   one, they do nothing.
-- A press is the ordinary shout, made once for each notch, so it counts from one to seven. It's
-  saved, lists a built street and wins as those shouts would.
-- Who hears is decided afresh at each notch. A neighbour relays only while he has a picture, so a
-  helper beyond him may turn for just part of the press.
-- One Undo takes back the whole press, and one Redo makes it again. It's one of Undo's 1,000 steps.
-  After a break, Undo takes its shouts back one at a time.
+- A press counts as from one to seven ordinary shouts, one for each notch. So a neighbour relays
+  only while he has a picture, and a helper beyond him may turn for just part of the press.
+
+These are only tested:
+
+- A press is saved, lists a built street and wins as those shouts would, with the same fanfare and
+  fireworks.
 - The aerials are seen to go round the way that they were turned, even the long way, and the speech
-  bubbles have the new words. That's over within two seconds, and the next move needn't wait. A
-  win's fanfare and fireworks go on as they do after any shout.
+  bubbles say to keep going. That's over within two seconds, and the next move needn't wait.
 - A hint never suggests it, and a held key makes just one press.
 
-A game in progress:
+### Pars, hints and Undo
 
-- Every street and every night keeps its own game, as it stands after each shout, Undo, Redo or
-  Restart. Just opening a street saves nothing.
-- However you come back to it, the count of shouts and every aerial are as you left them. No window
-  is picked, no hint shows, and nothing is acted out or sounded.
-- Undo then takes those shouts back one at a time. What Redo held, and a game that Restart dropped,
-  aren't kept.
-- A game that's won, or has no shouts, isn't in progress, so its street opens afresh. A win counts
-  the shouts from before and after a break.
+These are proved:
+
+- Par is the fewest shouts that win, and every street can be cleared in par. A night's is from 5 to
+  8, and a built street's is at least 1.
+- Par earns three stars, up to three more shouts earn two, and any other win earns one.
+- A hint is the first shout of a shortest win from the game as it stands, and gives that win's
+  length. Its window stays picked while it shows. It says that there's no way just when there's none.
+- The solver always ends, and can't panic unless the browser runs out of memory or stack.
+- A new or restarted game has no shouts, and every aerial at its start.
+- Undo straight after a shout or a press of Keep going takes all of it back, and one Redo makes it
+  again. Undo straight after a Restart brings back the shouts that it dropped.
+- After any Undo, Redo, Restart or change of street, the game belongs to the street that's open, and
+  its aerials are where its shouts put them.
+
+These are only tested:
+
+- A win by hints earns its stars like any other.
+- Undo goes back as far as 1,000 steps, where a shout, a press and a Restart are one each. Longer
+  runs of Undo and Redo are compared with a plain list of positions.
+
+### Addresses and nights
+
+It's proved that a street's number or a night's date, once written out, reads back as that puzzle.
+These are only tested:
+
+- The page follows its address, and its links name the right street. An address that names no street
+  changes to that of the first one you haven't won, or of tonight's once you've won all twelve.
+- Any night can be played, even a future one, and its win counts.
+- A night's street is the same for everybody, and doesn't change. One night is pinned house by
+  house, and all of 2027 by a checksum. The search for it tries streets until one has a fitting par.
+
+### What's saved
+
+These are proved:
+
+- Only a shout, Undo, Redo or Restart saves a game or lists a street, so just opening one saves
+  nothing. Only a shout records a win, and only if the shouts really clear the street. Nothing else
+  changes what's saved, apart from the draft, Mute and Forget.
+- Every puzzle has its own best and its own game. Saving a game can't touch the results or another
+  puzzle's game.
+- Recording a win leaves the better of it and the old best, and changes no other puzzle's result.
+- Saved results all read back. One that's damaged, or under par, counts as no result, and the others
+  are kept. The proof needs the whole to be a JSON table with no name repeated, and leaves out the
+  bests in the list of built streets.
+- A saved game opens with the same shouts and aerials, no window picked and no hint. A game that's
+  won, or has no shouts, isn't in progress, so its street opens afresh.
+- A saved game that's damaged, has a shout that its street would refuse, or is already won is
+  ignored whole. One that has been changed into another playable game can't be told from a real one.
+
+These are only tested:
+
+- A game is saved after every move, and is as you left it however you come back. Nothing is then
+  acted out or sounded, and a win counts the shouts from before and after the break.
+- After a break, Undo takes the shouts back one at a time, even those of a press. What Redo held,
+  and a game that Restart dropped, aren't kept.
+- No saved game gives you a star or costs you one, and a damaged one loses nothing else.
 - Streets says how many shouts in each game is, tonight's included. For the street on show, that's
   this tab's own game.
-- A saved game that's damaged, has a shout that its street would refuse, or is already won is
-  ignored whole, and nothing else is lost. No saved game gives you a star or costs you one.
 - A tab's game never changes because of another tab. If two play the same street, the one that moved
   last is kept.
-- If the browser won't store anything, the game still plays. After a move that can't be saved, its
-  street opens afresh, and not at an earlier position.
+- If a name is repeated in the results, its last entry counts. If their text can't be read at all,
+  it's never searched for results. The page starts afresh, and the next win puts that text aside,
+  under `left-a-bit.progress.unread`.
+- If the browser won't store anything, the game still plays, and building and links still work. The
+  builder says that it can't keep the draft. After a move that can't be saved, its street opens
+  afresh, and not at an earlier position.
 - If the storage is too full for a win, saved games are dropped until it fits, the oldest night's
   first. If it never does, they all stay as they were, and the page says that it couldn't save. A
   built street's win includes its entry in Streets.
 
-Building:
+### Building
+
+These are proved:
+
+- No edit, link or saved text can give a draft whose houses or sky break the limits below. A name's
+  limits are checked each time that one is set.
+- The verdict is the first of these that's true of the draft as it stands: a house can't get a
+  picture (it names the lowest), every screen is clear already, the street can't be cleared, or its
+  par. A draft that has a par can be played, at that par.
+- A copy replaces the draft only after a yes, or when the draft has the name, houses and sky of the
+  first one or of that copy.
+
+These are only tested:
 
 - There's one draft, at first a copy of street 1 named "My street". "Build a street", in Streets,
   opens it. "Change this street" copies the puzzle on show over it, at its start and with its name.
-- That first asks "Replace your draft “NAME”?", about the draft as it is now, whichever tab made it.
-  Cancel has the focus, and it, Escape and Back change nothing. If another tab renames the draft
-  meanwhile, the question is asked afresh with the new name.
-- There's no question if the draft has the name, houses and sky of the first one, or of the puzzle
-  on show. Names are compared as they're shown, and landmarks in any order.
+- The question is "Replace your draft “NAME”?", and is about the latest draft of any tab. Cancel has
+  the focus, and it, Escape and Back change nothing. If another tab renames the draft meanwhile,
+  it's asked afresh. It's never asked with nothing to lose, for which names are compared as they're
+  shown, and landmarks in any order.
+- For its first 0.6 seconds, that question or Forget's ignores a tap or a click on its yes, and stays
+  open. Cancel and the keyboard work at once.
 - Houses are added and removed at the right. A new one faces away, with an ordinary voice and its
   aerial up. Removing one moves whatever is then past the limits back to the nearest place inside.
-- Transmitters and landmarks are dragged, or moved by their arrow buttons or the arrow keys, which
-  go 10 units at a time, or 1 with Shift. A new one goes where it's furthest from the others.
+- Transmitters and landmarks are dragged, by mouse or finger, or moved by their arrow buttons or the
+  arrow keys, which go 10 units at a time, or 1 with Shift. A new one goes where it's furthest from
+  the others.
+- Pieces may overlap, since three gasholders have to fit behind one house. The narrower landmark is
+  drawn in front, and the transmitters' names move apart.
 - Undo and Redo cover this visit's edits, copying included. A drag is one step, and so is a spell of
-  typing, or a held key that moves a piece. On a list such as "Aerial starts", each change is a step.
+  typing, or a held key that moves a piece. On a list such as "Aerial starts", each change is a
+  step.
 - The draft is saved after each edit, playable or not. A damaged one starts afresh. If another tab
   changes it, this tab follows and forgets its Undo, which would erase the other's work.
-- The verdict is the first of these that's true: a house can't get a picture (it names the lowest),
-  every screen is clear already, the street can't be cleared, or its par. Only a par allows Play and
-  Copy link. While the par is being worked out, there's no verdict.
+- Only a par allows Play and Copy link. While it's being worked out, there's no verdict.
 - Building changes no game or result. Coming back from the builder is like coming back from another
-  street. If the browser won't store anything, the builder says so, and building and links still
-  work.
+  street.
+- The limits allow all twelve streets and every night.
 
-The limits allow all twelve streets and every night. They're in the picture's units, in which a
-street is 170 wide for each house and 60 more, and the hillside is 316 from the top.
+The limits are in the picture's units, in which a street is 170 wide for each house and 60 more, and
+the hillside is 316 from the top.
 
 | What | Limits |
 |-|-|
@@ -123,36 +217,41 @@ street is 170 wide for each house and 60 more, and the hillside is 316 from the 
 | Transmitters | Crow Moor, Beacon Hill or both. A lamp is at least 60 from each end of the street, and from 70 to 180 from the top, so its mast stands on a hill and its name is in the picture |
 | Landmarks | Up to three, of any kinds, and wholly between the street's ends. Buildings stand on the hillside. A blimp's top is from 60 to 240, which keeps it off the dials |
 
-Pieces may overlap, since three gasholders have to fit behind one house. The narrower landmark is
-drawn in front, and the transmitters' names move apart.
+### A built street
 
-A built street:
+These are proved:
+
+- Its code, the part of its address after `?built=`, holds the whole street and its name, and no par.
+  It reads back as the very draft that it was made from, and no other code does. A code that's cut
+  short, has any one byte changed or breaks the limits is refused.
+- Its best and its game go by its houses and sky. Renaming it keeps them, and any change to its
+  houses or sky makes another puzzle.
+- Forget acts only after a yes, and removes that street's best and no other.
+
+These are only tested:
 
 - It plays like any other, but never counts toward the 36 stars. Its result offers "Change this
   street" in place of a next street.
-- Its address holds the whole street and its name, and no par. If that part is cut short, has a
-  character wrong, breaks the limits or gives a street with no par, the page says "That link doesn't
-  hold a playable street", and goes where an address with no street does.
-- Its best and its game go by its houses and sky, whatever its name, and whatever order its
-  landmarks were added in. Any other change makes another puzzle.
+- If its code is refused, or gives a street with no par, the page says "That link doesn't hold a
+  playable street", and goes where an address with no street does. One code is pinned, so that links
+  which have been sent keep their meaning.
+- It's the same puzzle whatever order its landmarks were added in.
 - Streets lists each one on which you've shouted, the latest shout first, with the name and the par
-  that it had then. An entry that's damaged is left out until the next shout there.
-- Forget asks first, and removes that street's entry, best and game. If it's on show, it starts
-  afresh. Another tab that has it open keeps its own game, and lists it again if it saves that.
+  that it had then. A damaged entry is left out until the next shout there. A forged one isn't
+  caught, but that shout puts it right too.
+- Forget also removes its entry and its game. If it's on show, it starts afresh. Another tab that
+  has it open keeps its own game, and lists it again if it saves that.
 
-For its first 0.6 seconds, Forget's or Replace's question ignores a tap or a click on its yes, and
-stays open. Cancel and the keyboard work at once.
+### The window and the sound
 
-The window:
+These are only tested. Scripts measure every screen and dialog at over a hundred sizes, and have
+each call of the real Web Audio throw.
 
 - From 320 pixels wide and 256 high, nothing scrolls sideways, and each house of street 12 is at
   least 36 pixels wide.
-- One that's under 568 pixels both ways, or under 320 high, may have to be scrolled down.
+- A window that's under 568 pixels both ways, or under 320 high, may have to be scrolled down.
 - With the browser's text at up to 24 pixels, every screen and dialog still fits across. The text
   stays larger, and any window may then have to be scrolled down.
-
-Sound:
-
 - Nothing that the sound does can stop or change a game, and a muted page is silent.
 - If the browser refuses to start the sound, or suspends it, the game goes on in silence. Each shout
   asks for it again, and is heard if the browser agrees within half a second, and before the next
@@ -160,168 +259,38 @@ Sound:
 - Mute, in any tab, cuts off a shout that's still sounding, and so do a suspension and leaving the
   page.
 
-Known limits:
+## Known limits
 
 - A game that can't be saved gives no warning.
 - Streets doesn't list an earlier night's game.
 - A browser that's killed may lose its last saves.
 - No speech bubbles show with reduced motion.
-
-## What's proved
-
-These hold for every street and every position. They're about the game's rules, and the text that it
-gives the browser to save. The buttons and keys, the drawing, and what the browser really keeps are
-only tested.
-
-**Shouts and screens**
-
-- A shout is taken from any open window, and from no other. One that's refused changes nothing.
-- Just those helpers hear who are in earshot, or at the end of an unbroken chain of houses that were
-  clear before the shout. Each of them turns one notch, and no other aerial moves.
-- Earshot is the same roof for Gran, one door for an ordinary voice and two for the megaphone.
-- Left is anticlockwise from behind. The other word, or the other way of facing, reverses that.
-- A screen is clear just when its aerial is on the notch nearest to a transmitter that nothing
-  blocks, and the game is won just when every screen is clear.
-- The transmitter that a clear screen is said to receive is at that notch, and unblocked.
-- A line of sight is blocked just when some point of it is in a landmark's rectangle.
-
-**Keep going**
-
-- A press is taken just when an open window is picked, and otherwise changes nothing.
-- It always ends, after one to seven shouts of that word from that window, and the picked aerial
-  turns a notch for each. Those are ordinary shouts, so all of the above holds for each one.
-- It ends at the first notch that gives the picked house a picture.
-- One Undo straight after a press puts back the count and every aerial, and one Redo then makes the
-  whole press again.
-
-**Pars and hints**
-
-- Every street, a night's or a built one included, can be cleared in par, and in no fewer shouts. A
-  night's par is from 5 to 8, and a built street's is at least 1, whatever its link says.
-- A hint is the first shout of a shortest win from the game as it stands, and its count is that
-  win's length. Its window stays picked for as long as it stands. It says that there's no way just
-  when there's none.
-- The solver always ends, and can't panic unless the browser runs out of memory or stack.
-
-**Undo, Restart and saving**
-
-- A new or restarted game has no shouts, and every aerial at its start.
-- After any Undo, Redo, Restart or change of street, the game belongs to the street that's open, and
-  its aerials are where its shouts put them.
-- Undo straight after a shout takes it back, and Redo then makes it again. Undo straight after a
-  Restart brings back any shouts that it dropped.
-- Only a shout, Undo, Redo or Restart saves a game or lists a street, and only a shout records a
-  win. Keep going counts as a shout here.
-- Otherwise, the game changes what's saved only for the draft, for Mute and for Forget, which only
-  follows a yes.
-- A win can't be recorded unless its shouts really clear its street.
-- Each puzzle's best and game are saved under a key of its own. Two built streets share a key only
-  if they have the same houses and sky, and renaming one keeps its key.
-
-**Games in progress**
-
-- A saved game opens with the same shouts and aerials. A game that's won, or has no shouts, isn't
-  saved, and its street opens afresh.
-- However a saved game is damaged, its street opens with all the shouts that it lists, or with none.
-  They're taken just when they can all be made there and don't win.
-- A street opens with no window picked and no hint.
-- Saving a game can't touch the results or another puzzle's game. Saving a win can drop other games,
-  and it's only tested that it does so just when the storage is full and the win is then saved.
-
-**Results**
-
-- Stars follow par as above.
-- A saved number that's under par is never given as a best. The proof leaves out the list of built
-  streets.
-- Recording a win leaves the better of it and the old best, and changes no other puzzle's result.
-- Saved results all read back. If some are damaged the others are kept, as long as the whole is
-  still a JSON table with no name repeated.
-- Forgetting a built street removes its result, and no other puzzle's.
-- A street's number or a night's date, once written out, reads back as that puzzle.
-
-**Building and links**
-
-- No edit, link or saved text can give a draft whose houses or sky break the limits. A name's limits
-  are checked each time that one is set.
-- A copy replaces the draft only after a yes, or when the draft has the name, houses and sky of the
-  first one or of that copy. That this is the latest draft of any tab, and that the question names
-  it, are only tested.
-- A verdict is the first of the four that's true of the draft as it stands, and never an earlier
-  draft's. A draft that has a par can be played, at that par.
-- A link's code, the part after `?built=`, reads back as the very draft that it was made from, name
-  included. No other code reads as that draft.
-- A code that's cut short, or has any one byte changed, is refused.
-
-The proofs about a night assume that the search for its street ends. Those about a code assume that
-writing and reading it don't panic.
-
-## What's only tested
-
-- Where a longer run of Undo and Redo goes, and Undo after a break. They're compared with a plain
-  list of positions.
-- That the page saves a game after every move and at no other time, reads the right one however you
-  come back, and lists it in Streets. So are two tabs, and a storage that's full or refuses. A save
-  that has been changed into another playable game can't be told from one that was played.
-- That a win which can't be saved costs no game, and says so. A script tries a real storage with
-  more and more room. A game could still be lost if another tab took its room in that same instant.
-- That a question ignores a hasty yes, and that Cancel changes nothing.
-- That Keep going's buttons and keys make a press, and how it's acted out. A script winds the real
-  animations through the longest press with the longest relay, and checks the way that each aerial
-  goes and when it's all over.
-- The sound. Page tests answer for the browser, with refusals, suspensions, late answers and Mute in
-  any order. A script has each call of the real Web Audio throw, and measures what comes out.
-- Reading saved results in which a name is repeated.
-- That the page records every win, and that the few lines in saved.stet keep and read the results as
-  above, over a reload, in a second tab and with a damaged entry.
-- That links name the right street, that the page follows its address, and that the result and the
-  speech bubbles go when their position does.
-- That a night's street is the same for everybody, and doesn't change. One night is pinned house by
-  house, in the page too, and all of 2027 by a checksum.
-- That the search for a night's street ends. It tries streets until one has a par from 5 to 8.
-- What each edit does within the limits, that the limits allow every existing street, the builder's
-  Undo and Redo, and that the draft is saved, over a reload and in two tabs.
-- That the page puts the code in its link and its address, says when one is refused, and offers Play
-  only with a par. One code is pinned, so that links which have been sent keep their meaning.
-- That the order of a street's landmarks doesn't change its key.
-- The list of built streets, and that Forget removes the right entry and game. The list shows the
-  par that was saved with an entry. A checksum catches damage to that, but not a forgery, which
-  would be put right by the next shout there.
-- That markers keep off faces, notches and each other, and beams off names, on generated streets.
-- Dragging, by mouse and finger. A script drags on the slowest street to solve, and opens Streets
-  with fifty of those.
-- Where each aerial stands in the picture, which the claims about sight take from the code.
-- The page: that it draws the game as it stands, and its words, buttons and keys.
-- That it fits its window. Scripts measure every screen and dialog at over a hundred sizes, and
-  again with text of 18, 20 and 24 pixels.
-
-The claims could share a mistake with the code, so model.tests has the game over again, with none of
-the program's rules. It's compared with lines of sight, shouts, Keep going, the twelve pars, a month
-of nights, and the solver on generated streets of up to six houses.
-
-Other animations were checked by hand. A test counts the notes that a shout makes, but nobody has
-listened to them. Tests read what a screen reader is given, but nobody has tried one.
+- In a full storage, results that are put aside replace any that were put aside before.
+- Of two wins in two tabs at the same instant, one may be lost. So may a game that was dropped for a
+  win, if another tab takes its room in the instant before it's put back.
 
 ## The code
 
-It's all in site/src. The scripts in test/ drive the built site in Chromium, for what a page test
-can't make a browser do.
+The program is in site/src, and each file's tests are beside it. site/layout.css says which layouts
+there are, and which window gets which. The scripts in test/ drive the built site in Chromium, for
+what a page test can't make a browser do.
 
 | Files | What they hold |
 |-|-|
 | sight, street, shouting, game, progress | The rules, and their claims |
-| plans | What a list of shouts does, as the claims put it |
+| plans, proofs/ | What a list of shouts does, as the claims put it, and the longer proofs |
 | position, solver, hint | The search for the fewest shouts |
 | level, levels, nightly, puzzle | The puzzles |
-| play | The puzzle on show, and what a player can do to it |
-| unfinished | A game in progress, as it's saved |
+| play, unfinished | The puzzle on show, what a player can do to it, and its game as it's saved |
 | limits, draft, workshop, verdict | A street that's being built, its Undo, and what's said of it |
 | seal, link, built, listing | A built street's code, its puzzle, and its entry in Streets |
 | drafting, builder/ | The builder's state, and its screen |
-| session, saved, keys | The page's state, and what changes it |
-| proofs/ | The longer proofs |
+| session, keys | The page's state, and what changes it |
+| saved/ | The results, games and entries in the browser's storage, and making room for a win |
 | app, controls, result, directory, help, popup, question, stars, wording | The page around the picture |
 | scene/ | The picture |
 | echo, tune, sound, speaker | When each part of a shout is shown, and how it sounds |
+| driving, samples, storage_keys, model (all .tests) | What the tests share |
 
 A night's street is built from its date and the five-house streets in levels.stet. Changing those
 changes every night, including ones that people have saved, begun or shared, and fails
