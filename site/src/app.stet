@@ -27,7 +27,7 @@ with Speaker = WebAudio {}
 // street, and only the builder's draft and the Mute button save anything else.
 claim never uses Storage.set except [
   saved.record_win,
-  games.keep,
+  games.keep_game,
   entries.list_first,
   saved.forget,
   drafting.keep_draft,
@@ -48,7 +48,7 @@ claim before Workshop.replace(bench, incoming) {
 
 claim never uses Workshop.new except [drafting.reopened]
 
-claim never uses games.keep except [
+claim never uses games.keep_game except [
   session.shout,
   session.step_back,
   session.step_forward,

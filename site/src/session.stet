@@ -119,7 +119,7 @@ pub fn shout(word: Word, extent: Extent) {
   made = outcome else return
   @echo = made
   if @play.puzzle is :built(built) { entries.list_first(built) }
-  games.keep(@play)
+  games.keep_game(@play)
   if @play.win() is some(win) { @unsaved = saved.record_win(win) }
   sound.play(tune.notes_for(@play.game, made))
 }
@@ -158,7 +158,7 @@ fn keep_move() {
     entries.list_first(built)
   }
 
-  games.keep(@play)
+  games.keep_game(@play)
   hush()
 }
 

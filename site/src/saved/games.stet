@@ -35,7 +35,7 @@ pub fn shouts_listed(listed: Listing) -> Size {
   unfinished.game_from(listed.draft.street, text).shouts.size
 }
 
-pub fn keep(play: Play) {
+pub fn keep_game(play: Play) {
   claim before Storage.set(_, key, text) {
     key == game_key(play.puzzle) and (text is none or text == unfinished.text_of(play.game))
   }
