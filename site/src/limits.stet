@@ -1,6 +1,8 @@
 // What a built street may have. The limits keep its picture legible, and allow every other street.
 import ./sight { Area, Point }
-import ./street { House, Landmark, Obstacle, Street, Transmitter, max_houses, street_width, terrace_y }
+import ./street {
+  House, Landmark, Obstacle, Street, Transmitter, max_houses, street_width, terrace_y,
+}
 
 pub const max_name_length = 30
 pub const max_landmarks = 3
